@@ -1,0 +1,55 @@
+// How a doughnut and a box are marked.
+import ./doughnut { Doughnut, Face, Percent }
+
+pub type Points = Int where 0 <= it <= 100
+pub type Stars = Int where 0 <= it <= 3
+
+// The points that a box needs for one, two and three stars.
+pub const star_scores = [500, 800, 1050]
+
+pub table Verdict | label: Str {
+  raw             | "Raw"
+  pale            | "Pale"
+  golden          | "Golden"
+  dark            | "Dark"
+  burnt           | "Burnt"
+}
+
+pub data Grade { face: Face, points: Points, verdict: Verdict }
+
+// A face gets full marks within 5 of golden, and loses 2 points for each step beyond that.
+pub fn points_for(percent: Percent) -> Points {
+  claim (result == 100) == (95 <= percent <= 105)
+  claim (result == 0) == (percent <= 45 or percent >= 155)
+
+  (110 - 2 * (percent - 100).abs()).clamp(0, 100)
+}
+
+pub table verdict_for(percent: Percent) -> Verdict {
+  0..=45    => :raw
+  46..=87   => :pale
+  88..=112  => :golden
+  113..=154 => :dark
+  else      => :burnt
+}
+
+pub fn Grade.new(doughnut: Doughnut) -> Grade {
+  // The grade is that of one face, and neither face is worse than it.
+  claim result.points == points_for(doughnut.percent(result.face))
+  claim result.verdict == verdict_for(doughnut.percent(result.face))
+  claim every face: Face { result.points <= points_for(doughnut.percent(face)) }
+
+  // A good face never hides a bad one.
+  claim (result.verdict == :golden) == (every face: Face { 88 <= doughnut.percent(face) <= 112 })
+  claim every face: Face {
+    if verdict_for(doughnut.percent(face)) is :raw | :burnt { result.points == 0 }
+  }
+
+  first_error = (doughnut.percent(:first) - 100).abs()
+  second_error = (doughnut.percent(:second) - 100).abs()
+  worse: Face = if first_error >= second_error { :first } else { :second }
+  percent = doughnut.percent(worse)
+  Grade { face: worse, points: points_for(percent), verdict: verdict_for(percent) }
+}
+
+pub fn stars_for(score: Int) -> Stars { star_scores.count(needed => score >= needed) }
