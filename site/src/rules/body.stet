@@ -1,0 +1,28 @@
+// How something that floats is moved by the oil. It knows nothing about cooking.
+import ./bed { Place }
+import ./river { River }
+import ./vector { Vector }
+
+const drag = 3.0
+const bounce = 0.5
+
+// `push` is its speed through the oil, from a skid or a bump, which the oil soon takes away.
+pub data Body { position: Vector, place: Place, radius: F64, push: Vector = Vector {} }
+
+pub fn Body.drift(edit self, river: River, seconds: F64) {
+  @position += (river.current_at(@place) + @push) * seconds
+  @push = @push * (1.0 - drag * seconds)
+  @place = river.bed.locate_near(@position, @place.along)
+  @keep_off_banks(river)
+}
+
+fn Body.keep_off_banks(edit self, river: River) {
+  station = river.bed.station_at(@place.along)
+  limit = 1.0 - @radius / station.half_width
+  if @place.across.abs() <= limit { return }
+  side = @place.across.sign()
+  @place.across = side * limit
+  @position = station.point_at(@place.across)
+  outward = station.heading.turned_right() * side
+  @push -= outward * ((1.0 + bounce) * max(@push.dot(outward), 0.0))
+}

@@ -1,0 +1,108 @@
+// One ring of dough's journey, from the tray to the box.
+import ./aim { Aim }
+import ./body { Body }
+import ./doughnut { Doughnut, Face }
+import ./river { River }
+import ./vector { Vector }
+
+// Time passes in ticks of one length, so the same tosses end the same way on every screen.
+pub const ticks_per_second = 120
+pub const tick = 1.0 / F64(ticks_per_second)
+pub const tumble_seconds = 0.5
+
+pub type Loss = missed
+
+pub type Stage =
+  | waiting
+  | flying(aim: Aim, seconds: F64)
+  | frying(body: Body)
+  | tumbling(body: Body, seconds: F64)
+  | boxed
+  | lost(loss: Loss, position: Vector)
+
+pub type Happening = splashed | flipped | boxed | lost(Loss)
+
+// Something for the page to show and sound. `index` says which of the dozen it happened to.
+pub data Event { index: Int, happening: Happening, position: Vector }
+
+pub data Ring {
+  doughnut: Doughnut,
+  stage: Stage = :waiting,
+  // Where it met the oil, if it has.
+  splash: Vector? = none,
+  // Only ramps beyond this can flip it, so being bumped backward never earns a second flip.
+  furthest: F64 = 0.0,
+}
+
+pub fn Ring.is_done(self) -> Bool { @stage is :boxed | :lost(_, _) }
+
+// All that the passing of time may do to a ring.
+pub spec fn ages_fairly(before: Ring, after: Ring) -> Bool {
+  (was, now) = (before.doughnut, after.doughnut)
+  never_reverses = every face: Face { now.browning(face) >= was.browning(face) }
+  only_in_oil = every face: Face {
+    (before.stage is :frying(_) and face == was.down) or now.browning(face) == was.browning(face)
+  }
+
+  waits_for_toss = (before.stage is :waiting) == (after.stage is :waiting)
+  stays_done = not before.is_done() or identical(after, before)
+  never_reverses and only_in_oil and waits_for_toss and stays_done
+}
+
+// Returns what happened in this tick, and where.
+pub fn Ring.advance(edit self, river: River) -> (Happening, Vector)? {
+  claim ages_fairly(old self, self)
+
+  match @stage {
+    :flying(aim, seconds) if seconds >= aim.flight_seconds() => return @land(river, aim)
+    :flying(aim, seconds) => @stage = :flying(aim, seconds + tick)
+    :frying(body) => {
+      @doughnut.fry(tick, river.heat_at(body.position))
+      return @float(river, body)
+    }
+    :tumbling(body, seconds) => @tumble(river, body, seconds + tick)
+    :waiting | :boxed | :lost(_, _) => {}
+  }
+
+  none
+}
+
+fn Ring.land(edit self, river: River, aim: Aim) -> (Happening, Vector) {
+  position = aim.landing()
+  place = river.bed.locate(position)
+  if not river.bed.has(place) { return @lose(:missed, position) }
+  @stage = :frying(Body { position, place, radius: @doughnut.cut.radius, push: aim.skid() })
+  @splash = position
+  @furthest = place.along
+  (:splashed, position)
+}
+
+fn Ring.lose(edit self, loss: Loss, position: Vector) -> (Happening, Vector) {
+  @stage = :lost(loss, position)
+  (:lost(loss), position)
+}
+
+fn Ring.float(edit self, river: River, take body: Body) -> (Happening, Vector)? {
+  body.drift(river, tick)
+  (place, furthest) = (body.place, @furthest)
+  @furthest = max(furthest, place.along)
+  if place.along >= river.bed.length() {
+    @stage = :boxed
+    return (:boxed, body.position)
+  }
+
+  if river.ramps.any(ramp => furthest < ramp.along <= place.along and ramp.lane.has(place.across)) {
+    @doughnut.flip()
+    @stage = :tumbling(body, 0.0)
+    return (:flipped, body.position)
+  }
+
+  @stage = :frying(body)
+  none
+}
+
+fn Ring.tumble(edit self, river: River, take body: Body, seconds: F64) {
+  body.drift(river, tick)
+  @furthest = max(@furthest, body.place.along)
+  @stage = if seconds < tumble_seconds { :tumbling(body, seconds) } else { :frying(body) }
+}

@@ -1,0 +1,52 @@
+import ./fixtures { straight_river }
+import ./river { Lane, Ramp }
+
+fn journey(river: River, aim: Aim) -> (Ring, List<Happening>) {
+  var ring = Ring { doughnut: Doughnut(:classic), stage: :flying(aim, 0.0) }
+  var happenings = List<Happening>()
+  while not ring.is_done() {
+    if ring.advance(river) is some((happening, _)) { happenings.push(happening) }
+  }
+
+  (ring, happenings)
+}
+
+fn faces(ring: Ring) -> List<Int> { Face.all.map(face => Int(ring.doughnut.percent(face))) }
+
+fn with_ramp(lane: Lane) -> River {
+  River { ..straight_river(), ramps: [Ramp { along: 400.0, lane }] }
+}
+
+// This lands 100 from the source and skids 2 more, which leaves 6.98 of a classic's 6 seconds.
+const gentle_toss = Aim(0.0, 10.0)
+
+test "with nothing to flip it, a ring is boxed with one face raw" {
+  (ring, happenings) = journey(straight_river(), gentle_toss)
+  expect happenings == [:splashed, :boxed]
+  expect faces(ring) == [116, 0]
+}
+
+test "a ramp flips a ring, and neither face browns in the air" {
+  (ring, happenings) = journey(with_ramp(Lane(-1.0, 1.0)), gentle_toss)
+  expect happenings == [:splashed, :flipped, :boxed]
+
+  // It has 2.98 seconds before the ramp, half a second in the air and 3.5 after.
+  expect faces(ring) == [49, 58]
+}
+
+test "a ramp doesn't flip a ring that passes beside it or lands beyond it" {
+  expect journey(with_ramp(Lane(0.2, 1.0)), gentle_toss).1 == [:splashed, :boxed]
+  expect journey(with_ramp(Lane(-1.0, 1.0)), Aim(0.0, 41.0)).1 == [:splashed, :boxed]
+}
+
+test "dough that misses the oil is lost, and stays raw" {
+  (ring, happenings) = journey(straight_river(), Aim(30.0, 30.0))
+  expect happenings == [:lost(:missed)]
+  expect faces(ring) == [0, 0] and ring.splash is none
+}
+
+test "dough that lands at the very edge slides in clear of the bank" {
+  var ring = Ring { doughnut: Doughnut(:classic), stage: :flying(Aim(19.0, 10.0), 9.0) }
+  for _ in 0..2 { _ = ring.advance(straight_river()) }
+  expect ring.stage is :frying(body) and body.position.y.is_near(390.0, 0.01)
+}
