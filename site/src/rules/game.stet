@@ -1,0 +1,112 @@
+// A dozen doughnuts on one river.
+import ./aim { Aim }
+import ./doughnut { Cut, Doughnut }
+import ./grade { Grade, Points }
+import ./ring { Event, Ring, Stage, ages_fairly, ticks_per_second }
+import ./river { River }
+
+pub const dozen = 12
+
+// The order in which the dough comes off the tray.
+const cuts: List<Cut> = [
+  :classic, :classic, :classic, :mini, :mini, :classic,
+  :jumbo, :jumbo, :classic, :mini, :jumbo, :classic,
+]
+
+// Other files can't write these fields, so a game changes only by `toss` and `advance`.
+pub type Game {
+  pub readonly river: River,
+  pub readonly rings: List<Ring>,
+  // The clock runs from the first toss until the last ring is done.
+  ticks: Int = 0,
+}
+  claim @rings.size == 12
+
+pub data Tally { waiting: Int, floating: Int, boxed: Int, lost: Int }
+
+pub fn Game.new(river: River) -> Game {
+  claim every ring in result.rings { ring.stage is :waiting }
+
+  Game { river, rings: cuts.map(cut => Ring { doughnut: Doughnut(cut) }) }
+}
+
+// A ring that's in the air counts as floating.
+pub fn Game.tally(self) -> Tally {
+  claim result.waiting + result.floating + result.boxed + result.lost == 12
+  claim result.waiting == @rings.count(ring => ring.stage is :waiting)
+  claim result.boxed == @rings.count(ring => ring.stage is :boxed)
+  claim result.lost == @rings.count(ring => ring.stage is :lost(_, _))
+
+  var tally = Tally { waiting: 0, floating: 0, boxed: 0, lost: 0 }
+  for counted, ring in @rings {
+    invariant tally.waiting + tally.floating + tally.boxed + tally.lost == counted
+
+    match ring.stage {
+      :waiting => tally.waiting += 1
+      :flying(_, _) | :frying(_) | :tumbling(_, _) => tally.floating += 1
+      :boxed => tally.boxed += 1
+      :lost(_, _) => tally.lost += 1
+    }
+  }
+
+  tally
+}
+
+// The index of the ring that goes next.
+pub fn Game.next(self) -> Int? { @rings.find_where(ring => ring.stage is :waiting) }
+
+pub fn Game.can_toss(self) -> Bool {
+  @next() is not none and not @rings.any(ring => ring.stage is :flying(_, _))
+}
+
+pub fn Game.is_over(self) -> Bool { @rings.all(ring => ring.is_done()) }
+
+pub fn Game.is_under_way(self) -> Bool {
+  @rings.any(ring => ring.stage is not :waiting) and not @is_over()
+}
+
+pub fn Game.seconds(self) -> Int { @ticks / ticks_per_second }
+
+// Returns false if the tray is empty, or the last ring is still in the air.
+pub fn Game.toss(edit self, aim: Aim) -> Bool {
+  spec has_dough = any ring in old @rings { ring.stage is :waiting }
+  spec is_air_clear = every ring in old @rings { ring.stage is not :flying(_, _) }
+  claim result == (has_dough and is_air_clear)
+  claim if not result { identical(self, old self) }
+
+  // One waiting ring takes off, and nothing else about any ring changes.
+  claim every i in 0..dozen {
+    before = old @rings[i]
+    if result and old @next() == i {
+      before.stage is :waiting and identical(@rings[i], Ring { ..before, stage: :flying(aim, 0.0) })
+    } else {
+      identical(@rings[i], before)
+    }
+  }
+
+  index = @next() else return false
+  if not @can_toss() { return false }
+  @rings[index].stage = :flying(aim, 0.0)
+  true
+}
+
+// Lets one tick pass.
+pub fn Game.advance(edit self) -> List<Event> {
+  claim every i in 0..dozen { ages_fairly(old @rings[i], @rings[i]) }
+
+  if @is_under_way() { @ticks += 1 }
+  var events = List<Event>()
+  for index in 0..dozen {
+    if @rings[index].advance(@river) is some((happening, position)) {
+      events.push(Event { index, happening, position })
+    }
+  }
+
+  events
+}
+
+fn points(ring: Ring) -> Points {
+  if ring.stage is :boxed { Grade(ring.doughnut).points } else { 0 }
+}
+
+pub fn Game.score(self) -> Int { @rings.sum(ring => Int(points(ring))) }
