@@ -5,6 +5,7 @@ import ./vector { Vector }
 
 const drag = 3.0
 const bounce = 0.5
+const springiness = 160.0
 
 // `push` is its speed through the oil, from a skid or a bump, which the oil soon takes away.
 pub data Body { position: Vector, place: Place, radius: F64, push: Vector = Vector {} }
@@ -25,4 +26,23 @@ fn Body.keep_off_banks(edit self, river: River) {
   @position = station.point_at(@place.across)
   outward = station.heading.turned_right() * side
   @push -= outward * ((1.0 + bounce) * max(@push.dot(outward), 0.0))
+}
+
+// This body's share of the move that would part it from another. `is_first` breaks the tie when
+// they're on the same spot.
+pub fn Body.shove_from(self, other: Body, is_first: Bool) -> Vector {
+  gap = @position - other.position
+  touching = @radius + other.radius
+  if gap.length() >= touching { return Vector {} }
+  away = if gap.length() > 0.0 {
+    gap.unit()
+  } else {
+    Vector(0.0, if is_first { -1.0 } else { 1.0 })
+  }
+
+  away * ((touching - gap.length()) * other.radius / touching)
+}
+
+pub fn Body.bump(edit self, shove: Vector, seconds: F64) {
+  @push += shove * (springiness * seconds)
 }

@@ -1,8 +1,9 @@
 // A dozen doughnuts on one river.
 import ./aim { Aim }
+import ./chill { Chill, cooling }
 import ./doughnut { Cut, Doughnut }
 import ./grade { Grade, Points }
-import ./ring { Event, Ring, Stage, ages_fairly, ticks_per_second }
+import ./ring { Crowding, Event, Ring, Stage, ages_fairly, tick, ticks_per_second }
 import ./river { River }
 
 pub const dozen = 12
@@ -17,6 +18,7 @@ const cuts: List<Cut> = [
 pub type Game {
   pub readonly river: River,
   pub readonly rings: List<Ring>,
+  pub readonly chills: List<Chill> = [],
   // The clock runs from the first toss until the last ring is done.
   ticks: Int = 0,
 }
@@ -95,14 +97,32 @@ pub fn Game.advance(edit self) -> List<Event> {
   claim every i in 0..dozen { ages_fairly(old @rings[i], @rings[i]) }
 
   if @is_under_way() { @ticks += 1 }
+  for edit chill in @chills { chill.advance(@river, tick) }
+  @chills.retain(chill => chill.strength() > 0.0)
+
+  // Every bump is worked out before anything moves, so that both rings feel it alike.
+  crowdings = List.filled_by(dozen, index => @crowding(index))
   var events = List<Event>()
   for index in 0..dozen {
-    if @rings[index].advance(@river) is some((happening, position)) {
+    if @rings[index].advance(@river, crowdings[index]) is some((happening, position)) {
       events.push(Event { index, happening, position })
+      if happening == :splashed { @chills.push(Chill(index, @river, position)) }
     }
   }
 
   events
+}
+
+fn Game.crowding(self, index: Int) -> Crowding {
+  :frying(body) = @rings[index].stage else return Crowding {}
+  var crowding = Crowding { cooling: cooling(@chills, index, body.position) }
+  for other, ring in @rings {
+    if other != index and ring.stage is :frying(neighbor) {
+      crowding.shove += body.shove_from(neighbor, index < other)
+    }
+  }
+
+  crowding
 }
 
 fn points(ring: Ring) -> Points {

@@ -44,3 +44,33 @@ test "a doughnut scores only once it's in the box" {
   pass_time(edit game, 2)
   expect game.score() == 100
 }
+
+// The first faces of two rings that are tossed to one spot, some seconds apart.
+fn first_faces(seconds_apart: Int) -> (Int, Int) {
+  var game = Game(ramp_river())
+  expect game.toss(into_oil)
+  pass_time(edit game, seconds_apart)
+  expect game.toss(into_oil)
+  pass_time(edit game, 10)
+  (game.rings[0].doughnut.percent(:first), game.rings[1].doughnut.percent(:first))
+}
+
+test "a ring that follows close behind another comes out paler" {
+  expect first_faces(9) == (49, 49)
+
+  // The oil is 12 degrees cooler at first, and 7 by the ramp. That leaves 0.72 of 49.7, and
+  // percents are rounded down.
+  expect first_faces(1) == (49, 35)
+}
+
+test "a ring that lands on another knocks it aside" {
+  var game = Game(ramp_river())
+  expect game.toss(into_oil)
+  pass_time(edit game, 1)
+  expect game.toss(Aim(2.0, 20.5))
+  pass_time(edit game, 2)
+  :frying(first) = game.rings[0].stage else panic("the first ring isn't frying")
+  :frying(second) = game.rings[1].stage else panic("the second ring isn't frying")
+  expect first.position.y < 330.0 and second.position.y > 360.0
+  expect first.position.distance(second.position) >= 40.0
+}

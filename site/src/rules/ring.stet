@@ -34,6 +34,9 @@ pub data Ring {
   furthest: F64 = 0.0,
 }
 
+// What the other rings are doing to one that's frying. `cooling` is in degrees.
+pub data Crowding { shove: Vector = Vector {}, cooling: F64 = 0.0 }
+
 pub fn Ring.is_done(self) -> Bool { @stage is :boxed | :lost(_, _) }
 
 // All that the passing of time may do to a ring.
@@ -50,15 +53,19 @@ pub spec fn ages_fairly(before: Ring, after: Ring) -> Bool {
 }
 
 // Returns what happened in this tick, and where.
-pub fn Ring.advance(edit self, river: River) -> (Happening, Vector)? {
+pub fn Ring.advance(
+  edit self,
+  river: River,
+  crowding: Crowding = Crowding {},
+) -> (Happening, Vector)? {
   claim ages_fairly(old self, self)
 
   match @stage {
     :flying(aim, seconds) if seconds >= aim.flight_seconds() => return @land(river, aim)
     :flying(aim, seconds) => @stage = :flying(aim, seconds + tick)
     :frying(body) => {
-      @doughnut.fry(tick, river.heat_at(body.position))
-      return @float(river, body)
+      @doughnut.fry(tick, river.heat_at(body.position) - crowding.cooling)
+      return @float(river, body, crowding.shove)
     }
     :tumbling(body, seconds) => @tumble(river, body, seconds + tick)
     :waiting | :boxed | :lost(_, _) => {}
@@ -82,7 +89,8 @@ fn Ring.lose(edit self, loss: Loss, position: Vector) -> (Happening, Vector) {
   (:lost(loss), position)
 }
 
-fn Ring.float(edit self, river: River, take body: Body) -> (Happening, Vector)? {
+fn Ring.float(edit self, river: River, take body: Body, shove: Vector) -> (Happening, Vector)? {
+  body.bump(shove, tick)
   body.drift(river, tick)
   (place, furthest) = (body.place, @furthest)
   @furthest = max(furthest, place.along)
