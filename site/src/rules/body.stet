@@ -6,12 +6,24 @@ import ./vector { Vector }
 const drag = 3.0
 const bounce = 0.5
 const springiness = 160.0
+const swirl_turning = 5.0
+const swirl_pull = 1.2
 
 // `push` is its speed through the oil, from a skid or a bump, which the oil soon takes away.
 pub data Body { position: Vector, place: Place, radius: F64, push: Vector = Vector {} }
 
 pub fn Body.drift(edit self, river: River, seconds: F64) {
-  @position += (river.current_at(@place) + @push) * seconds
+  @move(river, river.current_at(@place), seconds)
+}
+
+// Spirals clockwise in toward a whirlpool's center.
+pub fn Body.swirl(edit self, river: River, center: Vector, seconds: F64) {
+  outward = @position - center
+  @move(river, outward.turned_right() * swirl_turning - outward * swirl_pull, seconds)
+}
+
+fn Body.move(edit self, river: River, current: Vector, seconds: F64) {
+  @position += (current + @push) * seconds
   @push = @push * (1.0 - drag * seconds)
   @place = river.bed.locate_near(@position, @place.along)
   @keep_off_banks(river)

@@ -9,8 +9,9 @@ import ./vector { Vector }
 pub const ticks_per_second = 120
 pub const tick = 1.0 / F64(ticks_per_second)
 pub const tumble_seconds = 0.5
+const whirl_seconds = 1.5
 
-pub type Loss = missed
+pub type Loss = missed | drained
 
 pub type Stage =
   | waiting
@@ -32,6 +33,9 @@ pub data Ring {
   splash: Vector? = none,
   // Only ramps beyond this can flip it, so being bumped backward never earns a second flip.
   furthest: F64 = 0.0,
+  // A whirlpool holds a ring for a set time and only once, so that none can be trapped.
+  seconds_whirled: F64 = 0.0,
+  whirlpools_passed: List<Int> = [],
 }
 
 // What the other rings are doing to one that's frying. `cooling` is in degrees.
@@ -91,22 +95,43 @@ fn Ring.lose(edit self, loss: Loss, position: Vector) -> (Happening, Vector) {
 
 fn Ring.float(edit self, river: River, take body: Body, shove: Vector) -> (Happening, Vector)? {
   body.bump(shove, tick)
+  for index, whirlpool in river.whirlpools {
+    if whirlpool.has(body.position) and not @whirlpools_passed.has(index) {
+      return @whirl(river, body, index)
+    }
+  }
+
   body.drift(river, tick)
-  (place, furthest) = (body.place, @furthest)
-  @furthest = max(furthest, place.along)
-  if place.along >= river.bed.length() {
+  is_on_ramp = river.ramps.any(ramp => ramp.is_crossed(@furthest, body.place))
+  @furthest = max(@furthest, body.place.along)
+  @seconds_whirled = 0.0
+  if is_on_ramp { return @flip(body) }
+  if river.drains.any(drain => drain.has(body.position)) { return @lose(:drained, body.position) }
+  if body.place.along >= river.bed.length() {
     @stage = :boxed
     return (:boxed, body.position)
   }
 
-  if river.ramps.any(ramp => furthest < ramp.along <= place.along and ramp.lane.has(place.across)) {
-    @doughnut.flip()
-    @stage = :tumbling(body, 0.0)
-    return (:flipped, body.position)
+  @stage = :frying(body)
+  none
+}
+
+fn Ring.whirl(edit self, river: River, take body: Body, whirlpool: Int) -> (Happening, Vector)? {
+  body.swirl(river, river.whirlpools[whirlpool].center, tick)
+  @seconds_whirled += tick
+  if @seconds_whirled >= whirl_seconds {
+    @whirlpools_passed.push(whirlpool)
+    return @flip(body)
   }
 
   @stage = :frying(body)
   none
+}
+
+fn Ring.flip(edit self, body: Body) -> (Happening, Vector) {
+  @doughnut.flip()
+  @stage = :tumbling(body, 0.0)
+  (:flipped, body.position)
 }
 
 fn Ring.tumble(edit self, river: River, take body: Body, seconds: F64) {

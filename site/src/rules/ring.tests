@@ -1,5 +1,6 @@
 import ./fixtures { straight_river }
 import ./river { Lane, Ramp }
+import ./vector { Circle }
 
 fn journey(river: River, aim: Aim) -> (Ring, List<Happening>) {
   var ring = Ring { doughnut: Doughnut(:classic), stage: :flying(aim, 0.0) }
@@ -49,4 +50,20 @@ test "dough that lands at the very edge slides in clear of the bank" {
   var ring = Ring { doughnut: Doughnut(:classic), stage: :flying(Aim(19.0, 10.0), 9.0) }
   for _ in 0..2 { _ = ring.advance(straight_river()) }
   expect ring.stage is :frying(body) and body.position.y.is_near(390.0, 0.01)
+}
+
+test "a whirlpool holds a ring for a while, flips it once and lets it go" {
+  river = River { ..straight_river(), whirlpools: [Circle(600.0, 340.0, 45.0)] }
+  (ring, happenings) = journey(river, gentle_toss)
+  expect happenings == [:splashed, :flipped, :boxed]
+
+  // It takes 2.53 seconds to reach the rim, and goes round for 1.5 more.
+  expect faces(ring)[0] == 67
+}
+
+test "a drain takes a ring that floats over it, and not one that passes by" {
+  in_the_way = River { ..straight_river(), drains: [Circle(600.0, 350.0, 25.0)] }
+  to_one_side = River { ..straight_river(), drains: [Circle(600.0, 380.0, 25.0)] }
+  expect journey(in_the_way, gentle_toss).1 == [:splashed, :lost(:drained)]
+  expect journey(to_one_side, gentle_toss).1 == [:splashed, :boxed]
 }

@@ -23,6 +23,10 @@ pub fn Channel.has(self, place: Place) -> Bool {
 
 pub data Ramp { along: F64, lane: Lane }
 
+pub fn Ramp.is_crossed(self, from: F64, to: Place) -> Bool {
+  from < @along <= to.along and @lane.has(to.across)
+}
+
 pub data River {
   bed: Bed,
   // How far the oil moves in a second, where the river has its usual width.
@@ -30,6 +34,8 @@ pub data River {
   channels: List<Channel> = [],
   pools: List<Circle> = [],
   ramps: List<Ramp> = [],
+  whirlpools: List<Circle> = [],
+  drains: List<Circle> = [],
 }
 
 fn River.pool_influence(self, point: Vector) -> F64 {
