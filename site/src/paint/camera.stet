@@ -1,0 +1,25 @@
+// How the counter fits a canvas. On a tall one it's turned, so that the spatula is at the bottom.
+import browser
+import ../rules/aim { counter_width }
+import ./pen { Pen }
+
+// Resizes a pen's canvas, which wipes it, and has the pen draw in the counter's units.
+pub fn fit(pen: Pen, width: Int, height: Int) {
+  pen.canvas.width = width
+  pen.canvas.height = height
+  scale = F64(max(width, height)) / counter_width
+  if height > width {
+    pen.translate(0, height)
+    pen.transform(0, -scale, scale, 0, 0, 0)
+  } else {
+    pen.scale(scale, scale)
+  }
+}
+
+// Copies a whole canvas onto another of the same size.
+pub fn cover(pen: Pen, source: Pen) {
+  pen.save()
+  pen.reset_transform()
+  pen.draw_image(source.canvas, 0, 0)
+  pen.restore()
+}

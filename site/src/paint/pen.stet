@@ -1,0 +1,107 @@
+// Short ways to draw the shapes that the other painters share.
+import browser
+import math { pi, tau }
+import ../rules/vector { Vector }
+
+pub type Pen = CanvasRenderingContext2D
+
+pub data Rectangle { x: F64, y: F64, width: F64, height: F64 }
+
+pub fn Rectangle.new(x: F64, y: F64, width: F64, height: F64) -> Rectangle {
+  Rectangle { x, y, width, height }
+}
+
+pub fn Rectangle.inset(self, margin: F64) -> Rectangle {
+  Rectangle(@x + margin, @y + margin, @width - 2.0 * margin, @height - 2.0 * margin)
+}
+
+pub fn slab(pen: Pen, shape: Rectangle, rounding: F64, color: Str) {
+  pen.fill_style = color
+  pen.begin_path()
+  pen.round_rect(shape.x, shape.y, shape.width, shape.height, rounding)
+  pen.fill()
+}
+
+pub fn disc(pen: Pen, center: Vector, radius: F64, color: Str) {
+  pen.fill_style = color
+  trace_circle(pen, center, radius)
+  pen.fill()
+}
+
+pub fn hoop(pen: Pen, center: Vector, radius: F64, width: F64, color: Str) {
+  trace_circle(pen, center, radius)
+  stroke(pen, width, color)
+}
+
+// A disc that fades to nothing at its edge. `rgb` is three numbers, such as "255 90 0".
+pub fn glow(pen: Pen, center: Vector, radius: F64, rgb: Str, opacity: F64) {
+  fade = pen.create_radial_gradient(center.x, center.y, radius * 0.3, center.x, center.y, radius)
+  fade.add_color_stop(0, "rgb({rgb} / {opacity})")
+  fade.add_color_stop(1, "rgb({rgb} / 0)")
+  pen.fill_style = fade
+  trace_circle(pen, center, radius)
+  pen.fill()
+}
+
+pub fn line(pen: Pen, points: [Vector], width: F64, color: Str) {
+  trace_line(pen, points)
+  stroke(pen, width, color)
+}
+
+pub fn polygon(pen: Pen, corners: [Vector], color: Str) {
+  pen.fill_style = color
+  trace_line(pen, corners)
+  pen.fill()
+}
+
+pub fn trace_circle(pen: Pen, center: Vector, radius: F64) {
+  pen.begin_path()
+  pen.arc(center.x, center.y, radius, 0, tau)
+}
+
+pub fn trace_line(pen: Pen, points: [Vector]) {
+  pen.begin_path()
+  for point in points { pen.line_to(point.x, point.y) }
+}
+
+pub fn stroke(pen: Pen, width: F64, color: Str) {
+  pen.line_width = width
+  pen.line_cap = :round
+  pen.line_join = :round
+  pen.stroke_style = color
+  pen.stroke()
+}
+
+// Draws with the origin moved to `origin`, and the x axis turned to `angle`.
+pub fn placed(pen: Pen, origin: Vector, angle: F64, draw: fn()) {
+  pen.save()
+  pen.translate(origin.x, origin.y)
+  pen.rotate(angle)
+  draw()
+  pen.restore()
+}
+
+// A tall canvas shows the counter on its side. This draws something the right way up on either.
+pub fn upright(pen: Pen, origin: Vector, draw: fn()) {
+  placed(pen, origin, if pen.canvas.height > pen.canvas.width { pi / 2.0 } else { 0.0 }, draw)
+}
+
+// Outlined words, `above` a point as the player sees it.
+pub fn caption(pen: Pen, words: Str, center: Vector, size: Int, color: Str, above: F64 = 0.0) {
+  upright(pen, center, () => {
+    pen.font = "bold {size}px ui-rounded, system-ui, sans-serif"
+    pen.text_align = :center
+    pen.text_baseline = :middle
+    pen.line_join = :round
+    pen.line_width = 4
+    pen.stroke_style = "rgb(40 22 10 / 0.85)"
+    pen.stroke_text(words, 0, -above)
+    pen.fill_style = color
+    pen.fill_text(words, 0, -above)
+  })
+}
+
+// A number from 0 to 1 that looks random, but is always the same for the same arguments.
+pub fn scatter(index: Int, salt: Int) -> F64 {
+  ((F64(index) * 12.9898 + F64(salt) * 78.233).sin() * 43758.5453).floor_mod(1.0)
+}

@@ -1,0 +1,26 @@
+// What the page tests share: a player's hands and eyes.
+import test_tabs { BrowserTab, TestColor, css, open_tab, wait }
+
+pub fn river() -> Text { css("#river") }
+
+pub fn open_game() -> BrowserTab {
+  tab = open_tab("/")
+  tab.set_frame_rate(5)
+  wait(400ms)
+  tab
+}
+
+// Where a point of the counter, which is 1200 long, is on the canvas.
+pub fn on_canvas(tab: BrowserTab, x: F64, y: F64) -> (F64, F64) {
+  box = tab.bounding_box(river())
+  scale = max(box.width, box.height) / 1200.0
+  if box.width > box.height { (x * scale, y * scale) } else { (y * scale, (1200.0 - x) * scale) }
+}
+
+pub fn color_at(tab: BrowserTab, x: F64, y: F64) -> TestColor {
+  (left, top) = on_canvas(tab, x, y)
+  tab.color_at(river(), left, top)
+}
+
+pub fn is_oil(color: TestColor) -> Bool { color.r > 190 and color.g > 120 and color.b < 150 }
+pub fn is_tile(color: TestColor) -> Bool { color.r < color.g and color.r < color.b }

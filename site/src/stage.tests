@@ -1,0 +1,14 @@
+import test_tabs { wait }
+import ./player { color_at, is_oil, is_tile, open_game }
+
+with test_tabs
+
+test "the river is drawn across the counter, on a wide screen or a tall one" {
+  tab = open_game()
+  for (width, height) in [(1280, 800), (390, 800)] {
+    tab.resize(width, height)
+    wait(400ms)
+    expect is_oil(color_at(tab, 950.0, 110.0))
+    expect is_tile(color_at(tab, 850.0, 320.0))
+  }
+}
