@@ -24,3 +24,15 @@ pub fn color_at(tab: BrowserTab, x: F64, y: F64) -> TestColor {
 
 pub fn is_oil(color: TestColor) -> Bool { color.r > 190 and color.g > 120 and color.b < 150 }
 pub fn is_tile(color: TestColor) -> Bool { color.r < color.g and color.r < color.b }
+pub fn is_dough(color: TestColor) -> Bool { color.r > 215 and color.g > 200 and color.b > 175 }
+
+// Tosses by the sliders, and waits for the ring to land.
+pub fn toss(tab: BrowserTab, angle: F64, strength: F64) {
+  tab.type("Angle", "{angle}")
+  tab.type("Strength", "{strength}")
+  tab.click(css(".toss"))
+  wait(1200ms)
+}
+
+// The numbers waiting, floating, boxed and lost.
+pub fn tally(tab: BrowserTab) -> Text { tab.texts(css(".tally div:not(.score) dd")).join(" ") }

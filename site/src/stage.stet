@@ -1,9 +1,11 @@
 // The canvas, and the loop that keeps it painted.
 import browser
+import ./paint/bench
 import ./paint/camera
 import ./paint/fittings
+import ./paint/rings
 import ./paint/scenery
-import ./rules/course { Course }
+import ./play
 
 // Beyond this, more pixels cost frames and don't look any sharper.
 const finest_pixel_ratio = 2.0
@@ -14,7 +16,6 @@ pub view Stage() {
 
 fn animate(canvas: HTMLCanvasElement) {
   pen = canvas.get_context("2d") else return
-  river = Course.butter_bend.river()
 
   // The scenery is slow to paint, so it's kept on a canvas of its own.
   backdrop = document.create_element("canvas").get_context("2d") else return
@@ -24,13 +25,20 @@ fn animate(canvas: HTMLCanvasElement) {
     size = (in_pixels(canvas.client_width), in_pixels(canvas.client_height))
     if size != painted_size {
       for layer in [pen, backdrop] { camera.fit(layer, size.0, size.1) }
-      scenery.draw(backdrop, river)
+      scenery.draw(backdrop, play.game.river)
       painted_size = size
     }
 
     camera.cover(pen, backdrop)
-    fittings.draw(pen, river)
+    draw_action(pen)
   }
+}
+
+fn draw_action(pen: CanvasRenderingContext2D) {
+  fittings.draw(pen, play.game.river)
+  bench.draw_tray_and_box(pen)
+  bench.draw_spatula(pen, play.aim)
+  rings.draw(pen, play.game, play.aim)
 }
 
 fn in_pixels(length: Int) -> Int {

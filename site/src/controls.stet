@@ -1,0 +1,58 @@
+// The bar below the river: the two sliders, the Toss button and the tally.
+import ./play
+import ./rules/aim { Aim, widest_angle }
+
+pub view Controls() {
+  <div class="controls">
+    <Sliders/>
+    <div class="buttons"><TossButton/></div>
+    <Tally/>
+  </div>
+}
+
+view Sliders() {
+  <label class="slider">
+    <span>"Angle " <b>"{play.aim.angle.to_fixed(1)}°"</b></span>
+    <input
+      type="range"
+      aria-label="Angle"
+      min={-widest_angle}
+      max={widest_angle}
+      step="0.5"
+      value={play.aim.angle}
+      on.input={play.set_aim(Aim(value, play.aim.strength))}
+    />
+  </label>
+  <label class="slider">
+    <span>"Strength " <b>{play.aim.strength.to_fixed(1)}</b></span>
+    <input
+      type="range"
+      aria-label="Strength"
+      min="0"
+      max="100"
+      step="0.5"
+      value={play.aim.strength}
+      on.input={play.set_aim(Aim(play.aim.angle, value))}
+    />
+  </label>
+}
+
+view TossButton() {
+  live next_cut = play.game.next().map(index => play.game.rings[index].doughnut.cut)
+
+  <button class="primary toss" disabled={@next_cut is none} on.click={play.toss()}>
+    if @next_cut is some(cut) { "Toss a {cut.name}" } else { "All tossed" }
+  </button>
+}
+
+view Tally() {
+  live tally = play.game.tally()
+
+  <dl class="tally">
+    <div><dt>"Waiting"</dt><dd>{@tally.waiting}</dd></div>
+    <div><dt>"Floating"</dt><dd>{@tally.floating}</dd></div>
+    <div><dt>"Boxed"</dt><dd>{@tally.boxed}</dd></div>
+    <div><dt>"Lost"</dt><dd>{@tally.lost}</dd></div>
+    <div class="score"><dt>"Score"</dt><dd>{play.game.score()}</dd></div>
+  </dl>
+}

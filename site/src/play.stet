@@ -1,0 +1,28 @@
+// The game that's being played, and the clock that drives it.
+import ./rules/aim { Aim }
+import ./rules/course { Course }
+import ./rules/game { Game }
+import ./rules/ring { tick }
+
+// A hidden tab gets no frames, so a long gap counts as a short one and nothing burns meanwhile.
+const longest_frame_ms = 250.0
+
+pub var game = Game(Course.butter_bend.river())
+pub var aim = Aim(-20.0, 38.0)
+
+pub fn set_aim(aim: Aim) { @aim = aim }
+
+pub fn toss() { _ = @game.toss(@aim) }
+
+task keep_time {
+  var last_frame = await Window.next_frame(), seconds_owed = 0.0
+  loop {
+    now = await Window.next_frame()
+    seconds_owed += min(now - last_frame, longest_frame_ms) / 1000.0
+    last_frame = now
+    while seconds_owed >= tick {
+      seconds_owed -= tick
+      _ = @game.advance()
+    }
+  }
+}
