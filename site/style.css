@@ -41,6 +41,9 @@ h1 {
   width: 100%;
   aspect-ratio: 1200 / 680;
   contain: size;
+  cursor: crosshair;
+  touch-action: none;
+  user-select: none;
   border-radius: 16px;
   box-shadow: 0 6px 28px #0007;
 }

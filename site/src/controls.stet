@@ -1,11 +1,15 @@
 // The bar below the river: the two sliders, the Toss button and the tally.
+import ./keys
 import ./play
 import ./rules/aim { Aim, widest_angle }
 
 pub view Controls() {
   <div class="controls">
     <Sliders/>
-    <div class="buttons"><TossButton/></div>
+    // Space presses the button that has the focus, so it mustn't also toss.
+    <div class="buttons" on.keydown.space={event.stop_propagation()}>
+      <TossButton/>
+    </div>
     <Tally/>
   </div>
 }
@@ -20,6 +24,7 @@ view Sliders() {
       max={widest_angle}
       step="0.5"
       value={play.aim.angle}
+      on.keydown={keys.keep_arrows(event)}
       on.input={play.set_aim(Aim(value, play.aim.strength))}
     />
   </label>
@@ -32,6 +37,7 @@ view Sliders() {
       max="100"
       step="0.5"
       value={play.aim.strength}
+      on.keydown={keys.keep_arrows(event)}
       on.input={play.set_aim(Aim(play.aim.angle, value))}
     />
   </label>

@@ -36,3 +36,11 @@ pub fn toss(tab: BrowserTab, angle: F64, strength: F64) {
 
 // The numbers waiting, floating, boxed and lost.
 pub fn tally(tab: BrowserTab) -> Text { tab.texts(css(".tally div:not(.score) dd")).join(" ") }
+
+pub fn point_at(tab: BrowserTab, x: F64, y: F64) {
+  (left, top) = on_canvas(tab, x, y)
+  tab.point_at(river(), left, top)
+}
+
+// The angle and the strength.
+pub fn aim(tab: BrowserTab) -> Text { tab.texts(css(".slider b")).join(" ") }

@@ -5,13 +5,25 @@ import ./paint/camera
 import ./paint/fittings
 import ./paint/rings
 import ./paint/scenery
+import ./paint/guide
 import ./play
+import ./pointer
 
 // Beyond this, more pixels cost frames and don't look any sharper.
 const finest_pixel_ratio = 2.0
 
 pub view Stage() {
-  <canvas id="river" role="img" aria-label="The river" on.mount={await animate(element)}></canvas>
+  <canvas
+    id="river"
+    role="img"
+    aria-label="A winding river of hot oil, with a spatula at one end of the counter"
+    tabindex="0"
+    on.pointerdown={pointer.press(event)}
+    on.pointermove={pointer.follow(event)}
+    on.pointerup={pointer.release(event)}
+    on.pointercancel={pointer.cancel()}
+    on.mount={await animate(element)}
+  ></canvas>
 }
 
 fn animate(canvas: HTMLCanvasElement) {
@@ -38,6 +50,7 @@ fn draw_action(pen: CanvasRenderingContext2D) {
   fittings.draw(pen, play.game.river)
   bench.draw_tray_and_box(pen)
   bench.draw_spatula(pen, play.aim)
+  if play.game.next() is not none { guide.draw(pen, play.aim) }
   rings.draw(pen, play.game, play.aim)
 }
 

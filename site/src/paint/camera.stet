@@ -1,6 +1,7 @@
 // How the counter fits a canvas. On a tall one it's turned, so that the spatula is at the bottom.
 import browser
 import ../rules/aim { counter_width }
+import ../rules/vector { Vector }
 import ./pen { Pen }
 
 // Resizes a pen's canvas, which wipes it, and has the pen draw in the counter's units.
@@ -22,4 +23,10 @@ pub fn cover(pen: Pen, source: Pen) {
   pen.reset_transform()
   pen.draw_image(source.canvas, 0, 0)
   pen.restore()
+}
+
+// The point of the counter that shows at a point of a canvas of this size.
+pub fn to_counter(point: Vector, width: F64, height: F64) -> Vector {
+  turned = if height > width { Vector(height - point.y, point.x) } else { point }
+  turned * (counter_width / max(width, height))
 }

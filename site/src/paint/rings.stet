@@ -14,7 +14,7 @@ const tumble_height = 38.0
 
 // `position` is the point of the counter below the ring. A ring that's turning over has `tilt`
 // radians still to go, and rolls toward `heading`.
-data Pose { position: Vector, height: F64 = 0.0, tilt: F64 = 0.0, heading: F64 = 0.0 }
+pub data Pose { position: Vector, height: F64 = 0.0, tilt: F64 = 0.0, heading: F64 = 0.0 }
 
 pub fn draw(pen: Pen, game: Game, aim: Aim) {
   var poses = List<(Int, Pose)>()
@@ -53,7 +53,7 @@ fn pose_of(game: Game, index: Int, aim: Aim) -> Pose? {
   }
 }
 
-fn in_flight(aim: Aim, progress: F64) -> Pose {
+pub fn in_flight(aim: Aim, progress: F64) -> Pose {
   position = bench.blade_center(aim).toward(aim.landing(), progress)
   Pose { position, height: (50.0 + aim.strength) * arch(progress) }
 }
@@ -61,7 +61,7 @@ fn in_flight(aim: Aim, progress: F64) -> Pose {
 // This rises from 0 to 1 and falls back, as `progress` goes from 0 to 1.
 fn arch(progress: F64) -> F64 { 4.0 * progress * (1.0 - progress) }
 
-fn Pose.lifted(self) -> Vector { @position - Vector(0.0, 0.6 * @height) }
+pub fn Pose.lifted(self) -> Vector { @position - Vector(0.0, 0.6 * @height) }
 
 fn draw_posed(pen: Pen, doughnut: Doughnut, pose: Pose, seed: Int) {
   pastry.draw_shadow(pen, pose.position + Vector(2.0, 3.0), doughnut.cut.radius)

@@ -1,0 +1,33 @@
+// Playing by the keyboard.
+import widgets/shortcuts { Command }
+import ./play
+import ./pointer
+import ./rules/aim { Aim }
+
+pub type Move = turn(degrees: F64) | strengthen(amount: F64) | toss | cancel
+
+pub const commands: List<Command<Move>> = [
+  Command { id: :turn(-1.0), label: "Aim left", keys: "left" },
+  Command { id: :turn(1.0), label: "Aim right", keys: "right" },
+  Command { id: :strengthen(1.0), label: "Stronger", keys: "up" },
+  Command { id: :strengthen(-1.0), label: "Gentler", keys: "down" },
+  Command { id: :toss, label: "Toss", keys: "space" },
+  Command { id: :cancel, label: "Call off a click", keys: "escape" },
+]
+
+var listener = shortcuts.Listener()
+
+pub fn press(event: KeyEvent) {
+  move = @listener.press(event, commands) else return
+  match move {
+    :turn(degrees) => play.set_aim(Aim(play.aim.angle + degrees, play.aim.strength))
+    :strengthen(amount) => play.set_aim(Aim(play.aim.angle, play.aim.strength + amount))
+    :toss => if not event.repeat { play.toss() }
+    :cancel => pointer.cancel()
+  }
+}
+
+// A control that has its own use for the arrow keys keeps them from the game.
+pub fn keep_arrows(event: KeyEvent) {
+  if event.key.starts_with("Arrow") { event.stop_propagation() }
+}

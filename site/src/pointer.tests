@@ -1,0 +1,47 @@
+import test_tabs { BrowserTab, wait }
+import ./player { aim, on_canvas, open_game, point_at, river, tally }
+
+with test_tabs
+
+// The spatula is at (100, 340), so this spot is 500 away, and 36.9 degrees to the right.
+fn press_and_hold(tab: BrowserTab) {
+  point_at(tab, 500.0, 640.0)
+  tab.pointer_down()
+}
+
+test "the aim follows the pointer, and letting go tosses" {
+  tab = open_game()
+  press_and_hold(tab)
+  expect aim(tab) == "37.0° 40.0" and tally(tab) == "12 0 0 0"
+  point_at(tab, 900.0, 340.0)
+  tab.pointer_up()
+  expect aim(tab) == "0.0° 70.0" and tally(tab) == "11 1 0 0"
+}
+
+test "letting go outside, pressing Escape or right-clicking tosses nothing" {
+  tab = open_game()
+  press_and_hold(tab)
+  point_at(tab, -30.0, 300.0)
+  tab.pointer_up()
+  press_and_hold(tab)
+  tab.press("escape")
+  tab.pointer_up()
+  tab.right_click(river())
+  expect tally(tab) == "12 0 0 0"
+  tab.click(river())
+  expect tally(tab) == "11 1 0 0"
+}
+
+test "on a phone, the first finger aims, and a touch that's interrupted tosses nothing" {
+  tab = open_game()
+  tab.resize(390, 800)
+  wait(400ms)
+  (x, y) = on_canvas(tab, 500.0, 641.0)
+  tab.finger_down(river(), x, y)
+  tab.finger_down(river(), 50.0, 50.0, finger: 2)
+  tab.finger_up(finger: 2)
+  tab.cancel_touch()
+  expect aim(tab) == "37.0° 40.0" and tally(tab) == "12 0 0 0"
+  tab.tap(river())
+  expect tally(tab) == "11 1 0 0"
+}
