@@ -44,7 +44,7 @@ view Sliders() {
 }
 
 view TossButton() {
-  live next_cut = play.game.next().map(index => play.game.rings[index].doughnut.cut)
+  live next_cut = play.game.next_cut()
 
   <button class="primary toss" disabled={@next_cut is none} on.click={play.toss()}>
     if @next_cut is some(cut) { "Toss a {cut.name}" } else { "All tossed" }

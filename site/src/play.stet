@@ -1,14 +1,22 @@
 // The game that's being played, and the clock that drives it.
 import ./rules/aim { Aim }
 import ./rules/course { Course }
+import ./rules/forecast { Forecast }
 import ./rules/game { Game }
 import ./rules/ring { tick }
 
 // A hidden tab gets no frames, so a long gap counts as a short one and nothing burns meanwhile.
 const longest_frame_ms = 250.0
 
+pub var course = Course.butter_bend
 pub var game = Game(Course.butter_bend.river())
 pub var aim = Aim(-20.0, 38.0)
+
+// These two change seldom, which keeps the forecast from being redone on every tick.
+pub live river = @course.river()
+live next_cut = @game.next_cut()
+
+pub live forecast = @next_cut.map(cut => Forecast(@river, cut, @aim, @course.foresight))
 
 pub fn set_aim(aim: Aim) { @aim = aim }
 

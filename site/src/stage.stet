@@ -50,7 +50,7 @@ fn draw_action(pen: CanvasRenderingContext2D) {
   fittings.draw(pen, play.game.river)
   bench.draw_tray_and_box(pen)
   bench.draw_spatula(pen, play.aim)
-  if play.game.next() is not none { guide.draw(pen, play.aim) }
+  if play.forecast is some(forecast) { guide.draw(pen, play.aim, forecast) }
   rings.draw(pen, play.game, play.aim)
 }
 

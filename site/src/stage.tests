@@ -1,5 +1,5 @@
 import test_tabs { wait }
-import ./player { color_at, is_oil, is_tile, open_game }
+import ./player { color_at, is_oil, is_tile, open_game, point_at }
 
 with test_tabs
 
@@ -11,4 +11,15 @@ test "the river is drawn across the counter, on a wide screen or a tall one" {
     expect is_oil(color_at(tab, 950.0, 110.0))
     expect is_tile(color_at(tab, 850.0, 320.0))
   }
+}
+
+test "the target is white over the oil, and red over the counter" {
+  tab = open_game()
+  point_at(tab, 1100.0, 340.0)
+  wait(400ms)
+  expect color_at(tab, 1080.0, 340.0).b > 230
+  point_at(tab, 800.0, 340.0)
+  wait(400ms)
+  miss = color_at(tab, 780.0, 340.0)
+  expect miss.r > 230 and miss.b < 150
 }

@@ -3,7 +3,10 @@ import ./bed { Bed }
 import ./river { Channel, Lane, Ramp, River }
 import ./vector { Circle }
 
-pub type Course = butter_bend
+// `foresight` is how many seconds of its route a player sees before a toss.
+pub table Course | title: Str    | foresight: Int {
+  butter_bend    | "Butter Bend" | 30
+}
 
 pub fn Course.river(self) -> River {
   match self {
@@ -23,9 +26,9 @@ fn butter_bend() -> River {
       (290, 130, 58), (420, 90, 66), (610, 250, 70), (820, 80, 70), (1090, 130, 72),
       (1110, 400, 72), (960, 590, 80), (690, 490, 100), (470, 570, 78),
     ]),
-    speed: 125.0,
-    ramps: [Ramp { along: 1060.0, lane: Lane(-1.0, 1.0) }],
-    channels: [Channel { from: 1240.0, to: 1620.0, lane: Lane(-1.0, -0.3) }],
-    pools: [Circle(700.0, 470.0, 58.0)],
+    speed: 135.0,
+    ramps: [Ramp { along: 1130.0, lane: Lane(-1.0, 1.0) }],
+    channels: [Channel { from: 1300.0, to: 1760.0, lane: Lane(-1.0, -0.3) }],
+    pools: [Circle(700.0, 466.0, 62.0)],
   }
 }
