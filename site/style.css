@@ -28,6 +28,18 @@ main {
   background: none;
 }
 
+main > header {
+  display: flex;
+  flex-wrap: wrap;
+  gap: 4px 12px;
+  align-items: center;
+  justify-content: space-between;
+}
+
+[role="tablist"] { gap: 2px; margin: 0; border: 0; box-shadow: none }
+[role="tab"] { display: grid; gap: 0; justify-items: center; padding: 3px 8px; font-size: 0.85rem }
+[role="tabpanel"] { display: grid; margin: 0; padding: 0 }
+
 h1 {
   margin: 0;
   font-size: 1.6rem;

@@ -1,11 +1,16 @@
+import widgets/tabs
 import ./controls { Controls }
 import ./keys
+import ./rivers { RiverTabs }
 import ./stage { Stage }
 
 view Page() {
   <main class="dark" on.keydown={keys.press(event)}>
-    <header><h1>"Doughnuts " <em>"Down the River"</em></h1></header>
-    <Stage/>
+    <header>
+      <h1>"Doughnuts " <em>"Down the River"</em></h1>
+      <RiverTabs/>
+    </header>
+    <tabs.Panel id="rivers"><Stage/></tabs.Panel>
     <Controls/>
   </main>
 }

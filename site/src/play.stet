@@ -12,6 +12,9 @@ pub var course = Course.butter_bend
 pub var game = Game(Course.butter_bend.river())
 pub var aim = Aim(-20.0, 38.0)
 
+// A dozen that's left for another river waits here, with its clock stopped.
+var set_aside = Map<Course, Game>()
+
 // These two change seldom, which keeps the forecast from being redone on every tick.
 pub live river = @course.river()
 live next_cut = @game.next_cut()
@@ -21,6 +24,12 @@ pub live forecast = @next_cut.map(cut => Forecast(@river, cut, @aim, @course.for
 pub fn set_aim(aim: Aim) { @aim = aim }
 
 pub fn toss() { _ = @game.toss(@aim) }
+
+pub fn visit(course: Course) {
+  @set_aside[@course] = @game
+  @course = course
+  @game = @set_aside.swap_remove(course) else Game(course.river())
+}
 
 task keep_time {
   var last_frame = await Window.next_frame(), seconds_owed = 0.0

@@ -44,3 +44,5 @@ pub fn point_at(tab: BrowserTab, x: F64, y: F64) {
 
 // The angle and the strength.
 pub fn aim(tab: BrowserTab) -> Text { tab.texts(css(".slider b")).join(" ") }
+
+pub fn river_tab(title: Str) -> Text { css("[role=tab]", showing: title) }

@@ -31,14 +31,14 @@ fn animate(canvas: HTMLCanvasElement) {
 
   // The scenery is slow to paint, so it's kept on a canvas of its own.
   backdrop = document.create_element("canvas").get_context("2d") else return
-  var painted_size = (0, 0)
+  var painted = ((0, 0), play.course)
   loop {
     _ = await Window.next_frame()
     size = (in_pixels(canvas.client_width), in_pixels(canvas.client_height))
-    if size != painted_size {
+    if (size, play.course) != painted {
       for layer in [pen, backdrop] { camera.fit(layer, size.0, size.1) }
       scenery.draw(backdrop, play.game.river)
-      painted_size = size
+      painted = (size, play.course)
     }
 
     camera.cover(pen, backdrop)
