@@ -1,6 +1,10 @@
+import widgets/dialog
 import widgets/tabs
+import widgets/tooltips
+import ./box { OpenBox }
 import ./controls { Controls }
 import ./keys
+import ./play
 import ./rivers { RiverTabs }
 import ./stage { Stage }
 
@@ -12,5 +16,8 @@ view Page() {
     </header>
     <tabs.Panel id="rivers"><Stage/></tabs.Panel>
     <Controls/>
+    if play.popup == :box { <OpenBox/> }
+    <dialog.ConfirmDialog/>
+    <tooltips.Tooltips/>
   </main>
 }

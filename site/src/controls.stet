@@ -1,4 +1,5 @@
-// The bar below the river: the two sliders, the Toss button and the tally.
+// The bar below the river: the two sliders, the buttons and the tally.
+import icons { Icon }
 import ./keys
 import ./play
 import ./rules/aim { Aim, widest_angle }
@@ -6,12 +7,21 @@ import ./rules/aim { Aim, widest_angle }
 pub view Controls() {
   <div class="controls">
     <Sliders/>
-    // Space presses the button that has the focus, so it mustn't also toss.
-    <div class="buttons" on.keydown.space={event.stop_propagation()}>
+    <div class="buttons" on.keydown={keys.keep_space(event)}>
       <TossButton/>
+      <IconButton label="Open the box" on.click={play.open(:box)}>
+        <Icon name={icons.package_open}/>
+      </IconButton>
+      <IconButton label="Start again" on.click={play.start_again()}>
+        <Icon name={icons.rotate_ccw}/>
+      </IconButton>
     </div>
     <Tally/>
   </div>
+}
+
+pub view IconButton(label: Str, children: view(), ...button) {
+  <button class="icon" aria-label={label} data-tip={label} ...>children()</button>
 }
 
 view Sliders() {

@@ -31,3 +31,8 @@ pub fn press(event: KeyEvent) {
 pub fn keep_arrows(event: KeyEvent) {
   if event.key.starts_with("Arrow") { event.stop_propagation() }
 }
+
+// Space presses the button that has the focus, so it mustn't also toss.
+pub fn keep_space(event: KeyEvent) {
+  if event.key == " " { event.stop_propagation() }
+}

@@ -46,3 +46,13 @@ pub fn point_at(tab: BrowserTab, x: F64, y: F64) {
 pub fn aim(tab: BrowserTab) -> Text { tab.texts(css(".slider b")).join(" ") }
 
 pub fn river_tab(title: Str) -> Text { css("[role=tab]", showing: title) }
+
+// Drops rings on the counter, just in front of the spatula.
+pub fn lose(tab: BrowserTab, count: Int) {
+  tab.type("Angle", "0")
+  tab.type("Strength", "0")
+  for _ in 0..count {
+    tab.click(css(".toss"))
+    wait(800ms)
+  }
+}

@@ -15,6 +15,8 @@ pub table Course | title: Str      | foresight: Int {
   glaze_canyon   | "Glaze Canyon"  | 6
 }
 
+pub fn Course.next(self) -> Course? { Course.all.get(Int(self) + 1) }
+
 pub fn Course.river(self) -> River {
   match self {
     :butter_bend => butter_bend()

@@ -1,0 +1,109 @@
+// The open box, which shows both faces of every doughnut.
+import browser
+import widgets/dialog
+import ./paint/pastry
+import ./play
+import ./rules/doughnut { Doughnut, Face }
+import ./rules/grade { Grade, star_scores, stars_for }
+import ./rules/ring { Ring, Stage }
+import ./stars { Stars }
+
+// A face's canvas is this many pixels across, which is enough for a sharp screen.
+const face_pixels = 192
+
+pub view OpenBox() {
+  <dialog.Dialog class="box light" aria-label="Your box" on.close={play.close_popup()}>
+    <Summary/>
+    <ol>
+      for index, ring in play.game.rings key index { <Portion ring={ring} number={index + 1}/> }
+    </ol>
+    <footer>
+      <p>"100 is golden. Each is graded by its worse face, which is marked."</p>
+      <Choices/>
+    </footer>
+  </dialog.Dialog>
+}
+
+table praise(stars: grade.Stars) -> Str {
+  0    => "One for the pigeons"
+  1    => "Good enough for the staff room"
+  2    => "Fit for the shop window"
+  else => "There's a queue round the block"
+}
+
+view Summary() {
+  live score = play.game.score()
+  live next_star = star_scores.first_where(needed => needed > @score)
+
+  // The focus starts here, so that a late press of Space can't dismiss the box unseen.
+  <header tabindex="-1" autofocus>
+    <div>
+      <h2>
+        if play.game.is_over() { {praise(stars_for(@score))} } else { "The box so far" }
+      </h2>
+      <p class="summary">
+        <b>{@score.with_noun("point", "points")}</b>
+        " in {play.game.seconds().with_noun("second", "seconds")}."
+        if @next_star is some(needed) { " The next star is at {needed}." }
+      </p>
+    </div>
+    <span class="rating"><Stars score={@score}/></span>
+  </header>
+}
+
+view Choices() {
+  if not play.game.is_over() {
+    <button class="primary" on.click={play.close_popup()}>"Keep frying"</button>
+    return
+  }
+
+  <button on.click={play.start_again()}>"Fry another dozen"</button>
+  if play.course.next() is some(course) {
+    <button class="primary" on.click={play.move_on(course)}>"On to {course.title}"</button>
+  }
+}
+
+table whereabouts(stage: Stage) -> Str {
+  :waiting           => "Waiting"
+  :lost(:missed, _)  => "Missed the oil"
+  :lost(:drained, _) => "Down the drain"
+  else               => "Floating"
+}
+
+view Portion(ring: Ring, number: Int) {
+  live mark = if ring.stage is :boxed { some(Grade(ring.doughnut)) } else { none }
+
+  <li class.absent={@mark is none}>
+    <small>"{number}. {ring.doughnut.cut.label}"</small>
+    <div class="faces">
+      for face in Face.all {
+        <figure class.worse={@mark?.face == face}>
+          <FacePicture doughnut={ring.doughnut} face={face} number={number}/>
+          <figcaption>{ring.doughnut.percent(face)}</figcaption>
+        </figure>
+      }
+    </div>
+    if @mark is some(mark) {
+      <p class="verdict {mark.verdict.name}">"{mark.verdict.label} +{mark.points}"</p>
+    } else {
+      <p class="verdict">{whereabouts(ring.stage)}</p>
+    }
+  </li>
+}
+
+// The game stands still while the box is open, so each picture is painted just once.
+view FacePicture(doughnut: Doughnut, face: Face, number: Int) {
+  fn paint(canvas: HTMLCanvasElement) {
+    pen = canvas.get_context("2d") else return
+    pen.translate(face_pixels / 2, face_pixels / 2)
+    pastry.draw_face(pen, 3.7 * doughnut.cut.radius, doughnut.percent(face), 2 * number + Int(face))
+  }
+
+  <canvas
+    width={face_pixels}
+    height={face_pixels}
+    role="img"
+    aria-label="Number {number}, {face.name} face"
+    on.mount={paint(element)}
+  ></canvas>
+}

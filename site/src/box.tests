@@ -1,0 +1,90 @@
+import test_tabs { BrowserTab, css, role, wait }
+import ./player { lose, open_game, river, river_tab, tally, toss }
+
+with test_tabs
+
+fn crown(tab: BrowserTab, picture: Str) -> List<Int> {
+  target = role(:img, picture)
+  width = tab.bounding_box(target).width
+  color = tab.color_at(target, 0.67 * width, 0.33 * width)
+  [color.r, color.g, color.b]
+}
+
+test "the finished box shows both faces of all twelve, and grades each by the worse" {
+  set_time_limit(120s)
+  tab = open_game()
+  for (angle, strength) in [(-17.0, 38.0), (-17.0, 55.0), (30.0, 33.0)] {
+    toss(tab, angle, strength)
+  }
+
+  lose(tab, 9)
+  wait(5s)
+
+  // A stray toss, made as the box opens, mustn't close it.
+  tab.press("space")
+  expect tab.texts(css(".box li"))[..4] == [
+    "1. Classic 95 101 Golden +100",
+    "2. Classic 94 70 Pale +50",
+    "3. Classic 27 0 Raw +0",
+    "4. Mini 0 0 Missed the oil",
+  ]
+  expect tab.count(css(".box canvas")) == 24
+  expect tab.texts(css(".worse")) == ["95", "70", "0"]
+
+  // The first ring is the last to arrive, after 0.69 + 5.7 + 0.5 + 6.06 seconds.
+  expect tab.texts(css(".summary")) == ["150 points in 12 seconds. The next star is at 500."]
+  expect tab.texts(css(".score dd")) == ["150"] and tab.texts(css(".rating")) == ["☆☆☆"]
+
+  // The crust goes from (242, 208, 138) at 50 to (208, 128, 44) at 100.
+  expect crown(tab, "Number 2, first face") == [213, 138, 56]
+  expect crown(tab, "Number 2, second face") == [229, 176, 101]
+}
+
+test "the river stands still while the box is open" {
+  tab = open_game()
+  toss(tab, 30.0, 33.0)
+  tab.press_in("Open the box", "space")
+  wait(4s)
+  expect tab.is_visible("The box so far")
+  expect tab.texts(css(".verdict"))[..2] == ["Floating", "Waiting"]
+  tab.click("Keep frying")
+  expect tally(tab) == "11 1 0 0"
+  wait(3s)
+  expect tally(tab) == "11 0 1 0"
+}
+
+test "starting again asks first, if it would waste dough" {
+  tab = open_game()
+  toss(tab, 30.0, 33.0)
+  tab.click("Start again")
+  wait(4s)
+  tab.click("Keep frying")
+  expect tally(tab) == "11 1 0 0"
+  tab.click("Start again")
+  tab.click("Throw it out")
+  expect tally(tab) == "12 0 0 0" and tab.is_focused(river())
+}
+
+test "a finished box leads on to the next river, and can be opened again later" {
+  set_time_limit(120s)
+  tab = open_game()
+  lose(tab, 12)
+  expect tab.is_disabled("All tossed")
+  wait(2s)
+  tab.click("On to Cruller Creek")
+  expect tally(tab) == "12 0 0 0" and tab.is_focused(river())
+  tab.click(river_tab("Butter Bend"))
+  tab.click("Open the box")
+  expect tab.is_visible("One for the pigeons")
+  tab.click("Fry another dozen")
+  expect tally(tab) == "12 0 0 0" and tab.count(css(".box")) == 0
+}
+
+test "starting again just as the last ring lands doesn't open an empty box" {
+  set_time_limit(120s)
+  tab = open_game()
+  lose(tab, 12)
+  tab.click("Start again")
+  wait(2s)
+  expect tab.count(css(".box")) == 0
+}
