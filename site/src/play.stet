@@ -16,6 +16,9 @@ pub var course = Course.butter_bend
 pub var game = Game(Course.butter_bend.river())
 pub var aim = Aim(-20.0, 38.0)
 
+// How many seconds the oil has been flowing for.
+pub var time = 0.0
+
 // A dozen that's left for another river waits here, with its clock stopped.
 var set_aside = Map<Course, Game>()
 
@@ -83,6 +86,7 @@ action present_box() {
 }
 
 fn advance() {
+  @time += tick
   events = @game.advance()
   if not events.is_empty() and @game.is_over() { present_box() }
 }

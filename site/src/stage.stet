@@ -6,6 +6,7 @@ import ./paint/fittings
 import ./paint/rings
 import ./paint/scenery
 import ./paint/guide
+import ./paint/surface { Surface }
 import ./play
 import ./pointer
 
@@ -31,17 +32,25 @@ fn animate(canvas: HTMLCanvasElement) {
 
   // The scenery is slow to paint, so it's kept on a canvas of its own.
   backdrop = document.create_element("canvas").get_context("2d") else return
-  var painted = ((0, 0), play.course)
+  var painted = ((0, 0), play.course), painted_time = 0.0
+  var surface = Surface(play.river)
+  stillness = window.match_media("(prefers-reduced-motion: reduce)")
   loop {
     _ = await Window.next_frame()
     size = (in_pixels(canvas.client_width), in_pixels(canvas.client_height))
     if (size, play.course) != painted {
       for layer in [pen, backdrop] { camera.fit(layer, size.0, size.1) }
-      scenery.draw(backdrop, play.game.river)
+      scenery.draw(backdrop, play.river)
+      surface = Surface(play.river)
       painted = (size, play.course)
+    } else if play.is_paused {
+      continue
     }
 
+    if not stillness.matches { surface.advance(play.river, play.time - painted_time) }
+    painted_time = play.time
     camera.cover(pen, backdrop)
+    surface.draw(pen, play.game)
     draw_action(pen)
   }
 }

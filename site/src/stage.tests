@@ -1,5 +1,5 @@
 import test_tabs { wait }
-import ./player { color_at, is_oil, is_tile, open_game, point_at }
+import ./player { color_at, is_oil, is_tile, open_game, point_at, toss }
 
 with test_tabs
 
@@ -22,4 +22,18 @@ test "the target is white over the oil, and red over the counter" {
   wait(400ms)
   miss = color_at(tab, 780.0, 340.0)
   expect miss.r > 230 and miss.b < 150
+}
+
+test "cold dough leaves a blue patch, which fades" {
+  tab = open_game()
+
+  // This stills the glints, which would otherwise pass over the spot.
+  tab.set_reduced_motion(true)
+  warm = color_at(tab, 1060.0, 340.0)
+  toss(tab, -2.0, 90.0)
+  point_at(tab, 300.0, 340.0)
+  wait(400ms)
+  expect color_at(tab, 1060.0, 340.0).b > warm.b + 60
+  wait(8s)
+  expect color_at(tab, 1060.0, 340.0) == warm
 }

@@ -2,7 +2,7 @@
 import browser
 import ../rules/aim { counter_height, counter_width }
 import ../rules/bed { Bed }
-import ../rules/river { Lane, River }
+import ../rules/river { Channel, Lane, River }
 import ../rules/vector { Circle, Vector }
 import ./pen { Pen, Rectangle, disc, glow, hoop, line, polygon, scatter, slab, trace_line }
 
@@ -15,11 +15,7 @@ pub fn draw(pen: Pen, river: River) {
   draw_trough(pen, river.bed)
   draw_oil(pen, river.bed)
   within_banks(pen, river.bed, () => {
-    for channel in river.channels {
-      edge = outline(river.bed, channel.from, channel.to, channel.lane)
-      polygon(pen, edge, "rgb(255 240 160 / 0.6)")
-    }
-
+    for channel in river.channels { draw_channel(pen, river.bed, channel) }
     for pool in river.pools { draw_burner(pen, pool) }
   })
 }
@@ -87,6 +83,15 @@ fn draw_oil(pen: Pen, bed: Bed) {
   for layer in 1..=16 {
     reach = 1.0 - (F64(layer) / 17.0).pow(1.7)
     polygon(pen, outline(bed, 0.0, bed.length(), Lane(-reach, reach)), "rgb(255 200 56 / 0.11)")
+  }
+}
+
+fn draw_channel(pen: Pen, bed: Bed, channel: Channel) {
+  for layer in -4..=4 {
+    (inset, narrowing) = (9.0 * F64(layer), 0.014 * F64(layer))
+    lane = Lane(channel.lane.left + narrowing, channel.lane.right - narrowing)
+    edge = outline(bed, channel.from + inset, channel.to - inset, lane)
+    polygon(pen, edge, "rgb(255 236 150 / 0.1)")
   }
 }
 
