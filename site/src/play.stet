@@ -1,5 +1,6 @@
 // The game that's being played, and the clock that drives it.
 import widgets/dialog
+import ./paint/effects { Effect, effect_seconds }
 import ./rules/aim { Aim }
 import ./rules/course { Course }
 import ./rules/forecast { Forecast }
@@ -15,6 +16,7 @@ pub var popup: Popup? = none
 pub var course = Course.butter_bend
 pub var game = Game(Course.butter_bend.river())
 pub var aim = Aim(-20.0, 38.0)
+pub var effects = List<Effect>()
 
 // How many seconds the oil has been flowing for.
 pub var time = 0.0
@@ -45,17 +47,23 @@ pub fn close_popup() {
   Window.focus("river")
 }
 
-pub fn visit(course: Course) {
+fn switch_to(take game: Game) {
   present_box.stop()
+  @effects.clear()
+  @game = game
+}
+
+pub fn visit(course: Course) {
+  if course == @course { return }
   @set_aside[@course] = @game
   @course = course
-  @game = @set_aside.swap_remove(course) else Game(course.river())
+  switch_to(@set_aside.swap_remove(course) else Game(@river))
 }
 
 // Unlike a visit, this always leaves the player with a dozen to fry.
 pub fn move_on(course: Course) {
   visit(course)
-  if @game.is_over() { @game = Game(@river) }
+  if @game.is_over() { switch_to(Game(@river)) }
   close_popup()
 }
 
@@ -72,8 +80,7 @@ pub action start_again() {
     if not is_sure { return }
   }
 
-  present_box.stop()
-  @game = Game(@river)
+  switch_to(Game(@river))
   close_popup()
 }
 
@@ -87,8 +94,12 @@ action present_box() {
 
 fn advance() {
   @time += tick
-  events = @game.advance()
-  if not events.is_empty() and @game.is_over() { present_box() }
+  for edit effect in @effects { effect.age += tick }
+  @effects.retain(effect => effect.age < effect_seconds)
+  for event in @game.advance() {
+    @effects.push(Effect { event })
+    if @game.is_over() { present_box() }
+  }
 }
 
 task keep_time {

@@ -2,6 +2,7 @@
 import browser
 import ./paint/bench
 import ./paint/camera
+import ./paint/effects
 import ./paint/fittings
 import ./paint/rings
 import ./paint/scenery
@@ -60,7 +61,9 @@ fn draw_action(pen: CanvasRenderingContext2D) {
   bench.draw_tray_and_box(pen)
   bench.draw_spatula(pen, play.aim)
   if play.forecast is some(forecast) { guide.draw(pen, play.aim, forecast) }
-  rings.draw(pen, play.game, play.aim)
+  guide.draw_results(pen, play.game)
+  rings.draw(pen, play.game, play.aim, play.effects)
+  for effect in play.effects { effects.draw(pen, play.game, effect) }
 }
 
 fn in_pixels(length: Int) -> Int {

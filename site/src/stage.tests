@@ -1,5 +1,5 @@
-import test_tabs { wait }
-import ./player { color_at, is_oil, is_tile, open_game, point_at, toss }
+import test_tabs { css, wait }
+import ./player { color_at, is_dough, is_oil, is_tile, open_game, point_at, toss }
 
 with test_tabs
 
@@ -36,4 +36,21 @@ test "cold dough leaves a blue patch, which fades" {
   expect color_at(tab, 1060.0, 340.0).b > warm.b + 60
   wait(8s)
   expect color_at(tab, 1060.0, 340.0) == warm
+}
+
+test "a ring shows its raw face until it's flipped, and a golden one marks where it landed" {
+  set_time_limit(120s)
+  tab = open_game()
+  for (angle, strength) in [(-17.0, 38.0), (12.0, 70.0)] { toss(tab, angle, strength) }
+  point_at(tab, 300.0, 340.0)
+  wait(14s)
+
+  // These are the crowns of the box's first two. Only the first went over the ramp, browned to 105.
+  flipped = color_at(tab, 60.0, 467.0)
+  expect (flipped.r, flipped.g, flipped.b) == (199, 121, 42)
+  expect is_dough(color_at(tab, 111.0, 467.0))
+  marker = color_at(tab, 559.0, 211.0)
+  expect (marker.r, marker.g, marker.b) == (0xd9, 0x36, 0x6f)
+  tab.click("Open the box")
+  expect tab.texts(css(".box li"))[0] == "1. Classic 105 97 Golden +100"
 }

@@ -1,7 +1,9 @@
-// The marks that show where a toss will go.
+// The marks that show where a toss will go, and how the earlier ones turned out.
 import browser
 import ../rules/aim { Aim }
 import ../rules/forecast { Forecast }
+import ../rules/game { Game }
+import ../rules/grade { Grade }
 import ./pastry
 import ./pen { Pen, caption, disc, hoop, upright }
 import ./rings
@@ -33,5 +35,17 @@ fn draw_route(pen: Pen, forecast: Forecast) {
   } else {
     hoop(pen, last.position, forecast.ring.doughnut.cut.radius, 2.0, "rgb(255 255 255 / 0.8)")
     upright(pen, last.position, () => pastry.draw_tag(pen, forecast.ring.doughnut))
+  }
+}
+
+// Each boxed doughnut's points are left where it landed, so that a good spot can be found again.
+pub fn draw_results(pen: Pen, game: Game) {
+  for ring in game.rings {
+    if ring.stage is :boxed and ring.splash is some(splash) {
+      mark = Grade(ring.doughnut)
+      color = if mark.verdict == :golden { "#d9366f" } else { "#a8690f" }
+      disc(pen, splash, 0.8 * ring.doughnut.cut.radius, color)
+      caption(pen, "{mark.points}", splash, 11, "#fff")
+    }
   }
 }

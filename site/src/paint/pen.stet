@@ -81,9 +81,17 @@ pub fn placed(pen: Pen, origin: Vector, angle: F64, draw: fn()) {
   pen.restore()
 }
 
-// A tall canvas shows the counter on its side. This draws something the right way up on either.
+// A tall canvas shows the counter on its side. This draws words the right way up on either, and
+// larger on a tall one, which is a phone's.
 pub fn upright(pen: Pen, origin: Vector, draw: fn()) {
-  placed(pen, origin, if pen.canvas.height > pen.canvas.width { pi / 2.0 } else { 0.0 }, draw)
+  placed(pen, origin, 0.0, () => {
+    if pen.canvas.height > pen.canvas.width {
+      pen.rotate(pi / 2.0)
+      pen.scale(1.5, 1.5)
+    }
+
+    draw()
+  })
 }
 
 // Outlined words, `above` a point as the player sees it.

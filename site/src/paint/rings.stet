@@ -7,19 +7,30 @@ import ../rules/game { Game }
 import ../rules/ring { Ring, tumble_seconds }
 import ../rules/vector { Vector }
 import ./bench
+import ./effects { Effect }
 import ./pastry
 import ./pen { Pen, placed, upright }
 
 const tumble_height = 38.0
+const exit_seconds = 0.6
 
 // `position` is the point of the counter below the ring. A ring that's turning over has `tilt`
 // radians still to go, and rolls toward `heading`.
-pub data Pose { position: Vector, height: F64 = 0.0, tilt: F64 = 0.0, heading: F64 = 0.0 }
+pub data Pose {
+  position: Vector,
+  height: F64 = 0.0,
+  tilt: F64 = 0.0,
+  heading: F64 = 0.0,
+  scale: F64 = 1.0,
+}
 
-pub fn draw(pen: Pen, game: Game, aim: Aim) {
+pub fn draw(pen: Pen, game: Game, aim: Aim, effects: [Effect]) {
   var poses = List<(Int, Pose)>()
   for index in 0..game.rings.size {
-    if pose_of(game, index, aim) is some(pose) { poses.push((index, pose)) }
+    exit = effects.last_where(effect => effect.event.index == index)?.age else exit_seconds
+    if pose_of(game, index, aim, min(exit / exit_seconds, 1.0)) is some(pose) {
+      poses.push((index, pose))
+    }
   }
 
   for (index, pose) in poses.sorted_by(((_, pose)) => pose.height > 0.0) {
@@ -33,7 +44,8 @@ pub fn draw(pen: Pen, game: Game, aim: Aim) {
   }
 }
 
-fn pose_of(game: Game, index: Int, aim: Aim) -> Pose? {
+// `exit` goes from 0 to 1 as a ring that's done hops into the box, or sinks down a drain.
+fn pose_of(game: Game, index: Int, aim: Aim, exit: F64) -> Pose? {
   match game.rings[index].stage {
     :waiting if game.can_toss() and game.next() == index => Pose {
       position: bench.blade_center(aim),
@@ -47,8 +59,15 @@ fn pose_of(game: Game, index: Int, aim: Aim) -> Pose? {
       tilt: pi * (1.0 - seconds / tumble_seconds),
       heading: game.river.bed.station_at(body.place.along).heading.angle(),
     }
-    :boxed => Pose { position: bench.box_slot(index) }
+    :boxed => {
+      mouth = game.river.bed.point_at(game.river.bed.length(), 0.0)
+      Pose {
+        position: mouth.toward(bench.box_slot(index), exit),
+        height: tumble_height * arch(exit),
+      }
+    }
     :lost(:missed, position) => Pose { position, tilt: 0.6, heading: F64(index) }
+    :lost(:drained, position) if exit < 1.0 => Pose { position, scale: 1.0 - exit }
     :lost(:drained, _) => none
   }
 }
@@ -64,9 +83,9 @@ fn arch(progress: F64) -> F64 { 4.0 * progress * (1.0 - progress) }
 pub fn Pose.lifted(self) -> Vector { @position - Vector(0.0, 0.6 * @height) }
 
 fn draw_posed(pen: Pen, doughnut: Doughnut, pose: Pose, seed: Int) {
-  pastry.draw_shadow(pen, pose.position + Vector(2.0, 3.0), doughnut.cut.radius)
+  pastry.draw_shadow(pen, pose.position + Vector(2.0, 3.0), doughnut.cut.radius * pose.scale)
   showing = if pose.tilt > pi / 2.0 { doughnut.down } else { doughnut.up() }
-  radius = doughnut.cut.radius * (1.0 + pose.height / 170.0)
+  radius = doughnut.cut.radius * (pose.scale + pose.height / 170.0)
   placed(pen, pose.lifted(), pose.heading, () => {
     pen.scale(max(pose.tilt.cos().abs(), 0.25), 1)
     pen.rotate(-pose.heading)
