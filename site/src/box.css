@@ -21,6 +21,7 @@ header { outline: none }
 h2 { margin: 0; font-family: var(--font-heading); font-size: 1.5rem }
 p { margin: 0 }
 footer p { flex: 1 1 14rem; font-size: 0.82rem }
+.best { font-size: 0.82rem }
 .rating { font-size: 2.6rem; line-height: 1; color: #b81d57 }
 
 ol {

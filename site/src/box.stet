@@ -3,6 +3,7 @@ import browser
 import widgets/dialog
 import ./paint/pastry
 import ./play
+import ./records
 import ./rules/doughnut { Doughnut, Face }
 import ./rules/grade { Grade, star_scores, stars_for }
 import ./rules/ring { Ring, Stage }
@@ -46,6 +47,9 @@ view Summary() {
         " in {play.game.seconds().with_noun("second", "seconds")}."
         if @next_star is some(needed) { " The next star is at {needed}." }
       </p>
+      if records.best(play.course) is some(best) {
+        <p class="best">"Your best here is {best.score} in {best.seconds} seconds."</p>
+      }
     </div>
     <span class="rating"><Stars score={@score}/></span>
   </header>

@@ -1,10 +1,12 @@
 // The game that's being played, and the clock that drives it.
 import widgets/dialog
 import ./paint/effects { Effect, effect_seconds }
+import ./records
 import ./rules/aim { Aim }
 import ./rules/course { Course }
 import ./rules/forecast { Forecast }
 import ./rules/game { Game }
+import ./rules/record { Record }
 import ./rules/ring { tick }
 
 // A hidden tab gets no frames, so a long gap counts as a short one and nothing burns meanwhile.
@@ -92,13 +94,18 @@ action present_box() {
   @popup = :box
 }
 
+fn finish() {
+  records.submit(@course, Record { score: @game.score(), seconds: @game.seconds() })
+  present_box()
+}
+
 fn advance() {
   @time += tick
   for edit effect in @effects { effect.age += tick }
   @effects.retain(effect => effect.age < effect_seconds)
   for event in @game.advance() {
     @effects.push(Effect { event })
-    if @game.is_over() { present_box() }
+    if @game.is_over() { finish() }
   }
 }
 

@@ -2,7 +2,9 @@
 import widgets/tabs
 import ./keys
 import ./play
+import ./records
 import ./rules/course { Course }
+import ./stars { Stars }
 
 pub view RiverTabs() {
   <nav on.keydown={keys.keep_arrows(event)}>
@@ -13,7 +15,17 @@ pub view RiverTabs() {
       selected={play.course}
       on.select={play.visit(value)}
     >
-      view label(course) { {course.title} }
+      view label(course) { <RiverLabel course={course}/> }
     </tabs.Tabs>
   </nav>
+}
+
+view RiverLabel(course: Course) {
+  live best = records.best(course)
+
+  <span>{course.title}</span>
+  <small>
+    <Stars score={@best?.score else 0}/>
+    if @best is some(best) { " {best.score}" }
+  </small>
 }

@@ -2,7 +2,8 @@
 import ./aim { Aim }
 import ./chill { Chill, cooling }
 import ./doughnut { Cut, Doughnut }
-import ./grade { Grade, Points }
+import ./grade { Grade, Points, points_for }
+import ./record { Score }
 import ./ring { Crowding, Event, Ring, Stage, ages_fairly, tick, ticks_per_second }
 import ./river { River }
 
@@ -131,4 +132,13 @@ fn points(ring: Ring) -> Points {
   if ring.stage is :boxed { Grade(ring.doughnut).points } else { 0 }
 }
 
-pub fn Game.score(self) -> Int { @rings.sum(ring => Int(points(ring))) }
+pub fn Game.score(self) -> Score {
+  claim result
+    == @rings.sum(ring => if ring.stage is :boxed { worse_points(ring.doughnut) } else { 0 })
+
+  @rings.sum(ring => Int(points(ring)))
+}
+
+spec fn worse_points(doughnut: Doughnut) -> Int {
+  min(points_for(doughnut.percent(:first)), points_for(doughnut.percent(:second)))
+}
