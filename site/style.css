@@ -49,6 +49,20 @@ h1 {
   em { font-size: 0.72em; font-weight: normal; color: var(--cream) }
 }
 
+.extras { display: flex; gap: 8px }
+button.icon { color: var(--cream); background: var(--tile) }
+button.icon:hover { background: #2a6269 }
+
+.advice {
+  display: flex;
+  gap: 8px;
+  align-items: center;
+  justify-content: center;
+  margin: 0;
+
+  svg { flex: none; color: var(--icing) }
+}
+
 #river {
   display: block;
   width: 100%;

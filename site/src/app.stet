@@ -1,8 +1,10 @@
+import icons { Icon }
 import widgets/dialog
 import widgets/tabs
 import widgets/tooltips
 import ./box { OpenBox }
-import ./controls { Controls }
+import ./controls { Controls, IconButton }
+import ./help { Help }
 import ./keys
 import ./play
 import ./rivers { RiverTabs }
@@ -13,11 +15,22 @@ view Page() {
     <header>
       <h1>"Doughnuts " <em>"Down the River"</em></h1>
       <RiverTabs/>
+      <Extras/>
     </header>
     <tabs.Panel id="rivers"><Stage/></tabs.Panel>
+    <p class="advice" role="status"><Icon name={icons.chef_hat}/>{play.remark}</p>
     <Controls/>
     if play.popup == :box { <OpenBox/> }
+    if play.popup == :help { <Help/> }
     <dialog.ConfirmDialog/>
     <tooltips.Tooltips/>
   </main>
+}
+
+view Extras() {
+  <div class="extras" on.keydown={keys.keep_space(event)}>
+    <IconButton label="How to play" on.click={play.open(:help)}>
+      <Icon name={icons.circle_question_mark}/>
+    </IconButton>
+  </div>
 }

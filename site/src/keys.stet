@@ -4,7 +4,7 @@ import ./play
 import ./pointer
 import ./rules/aim { Aim }
 
-pub type Move = turn(degrees: F64) | strengthen(amount: F64) | toss | cancel
+pub type Move = turn(degrees: F64) | strengthen(amount: F64) | toss | cancel | help
 
 pub const commands: List<Command<Move>> = [
   Command { id: :turn(-1.0), label: "Aim left", keys: "left" },
@@ -13,6 +13,7 @@ pub const commands: List<Command<Move>> = [
   Command { id: :strengthen(-1.0), label: "Gentler", keys: "down" },
   Command { id: :toss, label: "Toss", keys: "space" },
   Command { id: :cancel, label: "Call off a click", keys: "escape" },
+  Command { id: :help, label: "This help", keys: "?" },
 ]
 
 var listener = shortcuts.Listener()
@@ -24,6 +25,7 @@ pub fn press(event: KeyEvent) {
     :strengthen(amount) => play.set_aim(Aim(play.aim.angle, play.aim.strength + amount))
     :toss => if not event.repeat { play.toss() }
     :cancel => pointer.cancel()
+    :help => play.open(:help)
   }
 }
 

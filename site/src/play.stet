@@ -2,6 +2,7 @@
 import widgets/dialog
 import ./paint/effects { Effect, effect_seconds }
 import ./records
+import ./rules/advice { review, welcome }
 import ./rules/aim { Aim }
 import ./rules/course { Course }
 import ./rules/forecast { Forecast }
@@ -12,13 +13,16 @@ import ./rules/ring { tick }
 // A hidden tab gets no frames, so a long gap counts as a short one and nothing burns meanwhile.
 const longest_frame_ms = 250.0
 
-pub type Popup = box
+pub type Popup = box | help
 
 pub var popup: Popup? = none
 pub var course = Course.butter_bend
 pub var game = Game(Course.butter_bend.river())
 pub var aim = Aim(-20.0, 38.0)
 pub var effects = List<Effect>()
+
+// The index of the ring that was boxed or lost most recently.
+var last_done: Int? = none
 
 // How many seconds the oil has been flowing for.
 pub var time = 0.0
@@ -31,6 +35,11 @@ pub live river = @course.river()
 live next_cut = @game.next_cut()
 
 pub live forecast = @next_cut.map(cut => Forecast(@river, cut, @aim, @course.foresight))
+
+pub live remark: Text = match @last_done {
+  some(index) => review(@game.rings[index], index + 1)
+  none => welcome(@course)
+}
 
 pub live is_paused = @popup is not none or start_again.running
 
@@ -52,6 +61,7 @@ pub fn close_popup() {
 fn switch_to(take game: Game) {
   present_box.stop()
   @effects.clear()
+  @last_done = none
   @game = game
 }
 
@@ -105,6 +115,7 @@ fn advance() {
   @effects.retain(effect => effect.age < effect_seconds)
   for event in @game.advance() {
     @effects.push(Effect { event })
+    if @game.rings[event.index].is_done() { @last_done = event.index }
     if @game.is_over() { finish() }
   }
 }

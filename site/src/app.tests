@@ -1,0 +1,41 @@
+import test_tabs { css, wait }
+import ./player { open_game, river_tab, tally, toss }
+
+with test_tabs
+
+test "the baker's advice follows the latest ring, and starts over on another river" {
+  tab = open_game()
+  expect tab.has_text(css(".advice"), "Point at the oil")
+  toss(tab, 30.0, 33.0)
+  toss(tab, 0.0, 0.0)
+  wait(2s)
+  expect tab.has_text(css(".advice"), "Number 1 never flipped.")
+  toss(tab, 0.0, 0.0)
+  expect tab.has_text(css(".advice"), "Number 3 missed the oil.")
+  tab.click(river_tab("Fritter Falls"))
+  expect tab.has_text(css(".advice"), "Stay out of the middle")
+  toss(tab, -24.0, 19.0)
+  wait(1s)
+  expect tab.has_text(css(".advice"), "Number 1 went down a drain.") and tally(tab) == "11 0 0 1"
+}
+
+test "nothing cooks or is tossed while the help is open" {
+  tab = open_game()
+  toss(tab, 30.0, 33.0)
+  tab.press("?")
+  tab.press("space")
+  wait(4s)
+  expect tab.has_text(css(".help"), "4.5 seconds on a mini, 6 on a classic and 8 on a jumbo")
+  tab.press("escape")
+  expect tally(tab) == "11 1 0 0" and tab.count(css(".help")) == 0
+}
+
+test "nothing cooks while the tab is hidden" {
+  tab = open_game()
+  toss(tab, 30.0, 33.0)
+  tab.hide()
+  wait(1m)
+  tab.show()
+  wait(200ms)
+  expect tally(tab) == "11 1 0 0"
+}

@@ -1,0 +1,32 @@
+// What the head baker has to say.
+import ./course { Course }
+import ./grade { Grade, Verdict }
+import ./ring { Ring }
+
+pub table welcome(course: Course) -> Str {
+  :butter_bend   => "Point at the oil, and click or let go to toss. Both faces should end near 100."
+  :cruller_creek => "Each lane flips in a different place. Minis need less time, and jumbos more."
+  :fritter_falls => "A ring can flip three times here. Stay out of the middle, which has a drain."
+  :glaze_canyon  => "You can't see far ahead here, so learn from the scores left in the oil."
+}
+
+table remedy(verdict: Verdict) -> Str {
+  :raw or :pale => "Give that face more time, or hotter oil."
+  else          => "Give that face less time, or a faster lane."
+}
+
+// `number` counts from 1.
+pub fn review(ring: Ring, number: Int) -> Text {
+  mark = Grade(ring.doughnut)
+  percent = ring.doughnut.percent(mark.face)
+  remark: Text = match ring.stage {
+    :lost(:missed, _) => "missed the oil. Toss when the target is white."
+    :lost(:drained, _) => "went down a drain. Try another lane."
+    _ if mark.verdict == :golden => "is golden on both faces. Lovely!"
+    _ if ring.doughnut.browning(:second) == 0 => "never flipped. Land it upstream of a ramp."
+    else =>
+      "is {mark.verdict.name} on its {mark.face.name} face, at {percent}. {remedy(mark.verdict)}"
+  }
+
+  "Number {number} {remark}"
+}
