@@ -52,6 +52,7 @@ h1 {
 .extras { display: flex; gap: 8px }
 button.icon { color: var(--cream); background: var(--tile) }
 button.icon:hover { background: #2a6269 }
+button.icon[aria-pressed="true"] { color: var(--night); background: var(--gold) }
 
 .advice {
   display: flex;

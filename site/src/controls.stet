@@ -9,6 +9,13 @@ pub view Controls() {
     <Sliders/>
     <div class="buttons" on.keydown={keys.keep_space(event)}>
       <TossButton/>
+      <IconButton
+        label="Fast forward"
+        aria-pressed={play.is_hurrying}
+        on.click={play.toggle_hurry()}
+      >
+        <Icon name={icons.fast_forward}/>
+      </IconButton>
       <IconButton label="Open the box" on.click={play.open(:box)}>
         <Icon name={icons.package_open}/>
       </IconButton>

@@ -34,3 +34,13 @@ test "the button names the cut that goes next" {
   for _ in 0..3 { toss(tab, 0.0, 20.0) }
   expect tab.is_visible("Toss a mini")
 }
+
+test "fast forward gets a ring to the box sooner, until it's turned off" {
+  tab = open_game()
+  tab.click("Fast forward")
+  toss(tab, 30.0, 33.0)
+  expect tally(tab) == "11 0 1 0" and tab.attribute("Fast forward", "aria-pressed") == "true"
+  tab.press("f")
+  toss(tab, 30.0, 33.0)
+  expect tally(tab) == "10 1 1 0"
+}

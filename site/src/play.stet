@@ -12,6 +12,7 @@ import ./rules/ring { tick }
 
 // A hidden tab gets no frames, so a long gap counts as a short one and nothing burns meanwhile.
 const longest_frame_ms = 250.0
+const hurried_pace = 3.0
 
 pub type Popup = box | help
 
@@ -19,6 +20,7 @@ pub var popup: Popup? = none
 pub var course = Course.butter_bend
 pub var game = Game(Course.butter_bend.river())
 pub var aim = Aim(-20.0, 38.0)
+pub var is_hurrying = false
 pub var effects = List<Effect>()
 
 // The index of the ring that was boxed or lost most recently.
@@ -47,6 +49,8 @@ pub fn set_aim(aim: Aim) { @aim = aim }
 
 pub fn toss() { _ = @game.toss(@aim) }
 
+pub fn toggle_hurry() { @is_hurrying = not @is_hurrying }
+
 pub fn open(popup: Popup) {
   present_box.stop()
   @popup = popup
@@ -62,6 +66,7 @@ fn switch_to(take game: Game) {
   present_box.stop()
   @effects.clear()
   @last_done = none
+  @is_hurrying = false
   @game = game
 }
 
@@ -126,7 +131,8 @@ task keep_time {
   var last_frame = await Window.next_frame(), seconds_owed = 0.0
   loop {
     now = await Window.next_frame()
-    seconds_owed += min(now - last_frame, longest_frame_ms) / 1000.0
+    pace = if @is_hurrying { hurried_pace } else { 1.0 }
+    seconds_owed += pace * min(now - last_frame, longest_frame_ms) / 1000.0
     last_frame = now
     while seconds_owed >= tick {
       seconds_owed -= tick
