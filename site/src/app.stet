@@ -8,6 +8,7 @@ import ./help { Help }
 import ./keys
 import ./play
 import ./rivers { RiverTabs }
+import ./sound
 import ./stage { Stage }
 
 view Page() {
@@ -29,6 +30,9 @@ view Page() {
 
 view Extras() {
   <div class="extras" on.keydown={keys.keep_space(event)}>
+    <IconButton label={if sound.is_muted { "Unmute" } else { "Mute" }} on.click={sound.toggle()}>
+      <Icon name={if sound.is_muted { icons.volume_x } else { icons.volume_2 }}/>
+    </IconButton>
     <IconButton label="How to play" on.click={play.open(:help)}>
       <Icon name={icons.circle_question_mark}/>
     </IconButton>

@@ -39,3 +39,12 @@ test "nothing cooks while the tab is hidden" {
   wait(200ms)
   expect tally(tab) == "11 1 0 0"
 }
+
+test "muting is remembered, and Space on its button tosses nothing" {
+  tab = open_game()
+  tab.press_in("Mute", "space")
+  expect tally(tab) == "12 0 0 0"
+  tab.reload()
+  tab.click("Unmute")
+  expect tab.is_visible("Mute")
+}

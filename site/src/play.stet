@@ -7,8 +7,10 @@ import ./rules/aim { Aim }
 import ./rules/course { Course }
 import ./rules/forecast { Forecast }
 import ./rules/game { Game }
+import ./rules/grade { Grade }
 import ./rules/record { Record }
 import ./rules/ring { tick }
+import ./sound
 
 // A hidden tab gets no frames, so a long gap counts as a short one and nothing burns meanwhile.
 const longest_frame_ms = 250.0
@@ -47,7 +49,9 @@ pub live is_paused = @popup is not none or start_again.running
 
 pub fn set_aim(aim: Aim) { @aim = aim }
 
-pub fn toss() { _ = @game.toss(@aim) }
+pub fn toss() {
+  if @game.toss(@aim) { sound.whoosh() }
+}
 
 pub fn toggle_hurry() { @is_hurrying = not @is_hurrying }
 
@@ -120,7 +124,9 @@ fn advance() {
   @effects.retain(effect => effect.age < effect_seconds)
   for event in @game.advance() {
     @effects.push(Effect { event })
-    if @game.rings[event.index].is_done() { @last_done = event.index }
+    ring = @game.rings[event.index]
+    sound.announce(event.happening, Grade(ring.doughnut).verdict)
+    if ring.is_done() { @last_done = event.index }
     if @game.is_over() { finish() }
   }
 }
