@@ -18,9 +18,10 @@ html, body { background: var(--night) }
 /* The page is as wide as it can be while the whole river and its controls fit the window. */
 main {
   display: grid;
-  gap: 10px;
+  grid-template-columns: minmax(0, 1fr);
+  gap: 8px;
   align-content: center;
-  width: min(100% - 24px, max(720px, (100dvh - 190px) * 1200 / 680));
+  width: min(100% - 24px, max(860px, (100dvh - 170px) * 1200 / 680));
   min-height: 100dvh;
   margin: auto;
   padding: 8px 0;
@@ -66,7 +67,8 @@ button.icon[aria-pressed="true"] { color: var(--night); background: var(--gold) 
 
 #river {
   display: block;
-  width: 100%;
+  justify-self: center;
+  width: min(100%, max(100dvh - 170px, min(340px, 100dvh - 16px)) * 1200 / 680);
   aspect-ratio: 1200 / 680;
   contain: size;
   cursor: crosshair;
@@ -76,10 +78,23 @@ button.icon[aria-pressed="true"] { color: var(--night); background: var(--gold) 
   box-shadow: 0 6px 28px #0007;
 }
 
+#river:focus-visible { outline: 2px solid #fff5; outline-offset: 1px }
+
+@media (max-width: 880px) {
+  main { gap: 5px }
+  h1 { font-size: 1.25rem }
+  .advice { min-height: 2.5em; font-size: 0.8rem; line-height: 1.25 }
+}
+
+@media (max-width: 700px) {
+  nav { order: 1; width: 100% }
+  [role="tab"] { flex: 1; padding: 2px 0; font-size: 0.7rem }
+}
+
+/* The canvas turns the counter on its side whenever it's taller than it's wide. */
 @media (orientation: portrait) and (max-width: 700px) {
   #river {
-    justify-self: center;
-    width: min(100%, max(260px, (100dvh - 215px) * 680 / 1200));
+    width: min(100%, max(260px, (100dvh - 290px) * 680 / 1200));
     aspect-ratio: 680 / 1200;
   }
 }

@@ -48,3 +48,17 @@ test "muting is remembered, and Space on its button tosses nothing" {
   tab.click("Unmute")
   expect tab.is_visible("Mute")
 }
+
+test "the page and its popups fit a phone, and a laptop" {
+  tab = open_game()
+  for (width, height) in [(360, 780), (1280, 640)] {
+    tab.resize(width, height)
+    expect not tab.overflows_horizontally(css("html"))
+    expect tab.bounding_box(css("main")).height <= F64(height)
+    for button in ["Open the box", "How to play"] {
+      tab.click(button)
+      expect not tab.overflows_horizontally(css("dialog"))
+      tab.press("escape")
+    }
+  }
+}
