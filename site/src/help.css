@@ -1,4 +1,6 @@
 .help {
+  --border: #fff3;
+  --muted-foreground: var(--cream);
   width: min(700px, 100vw - 16px);
   max-width: none;
   color: var(--cream);

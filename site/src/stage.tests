@@ -54,3 +54,14 @@ test "a ring shows its raw face until it's flipped, and a golden one marks where
   tab.click("Open the box")
   expect tab.texts(css(".box li"))[0] == "1. Classic 105 97 Golden +100"
 }
+
+test "the target's tag forecasts the first face on its left, and the second on its right" {
+  tab = open_game()
+
+  // This lands beyond the ramp, so the first face browns to 126 and the second stays raw.
+  point_at(tab, 882.5, 506.3)
+  wait(400ms)
+  (left, right) = (color_at(tab, 849.8, 472.0), color_at(tab, 887.0, 472.0))
+  expect (left.r, left.g, left.b) == (159, 91, 34)
+  expect (right.r, right.g, right.b) == (250, 242, 220)
+}

@@ -4,6 +4,8 @@ import ../rules/aim { Aim }
 import ../rules/forecast { Forecast }
 import ../rules/game { Game }
 import ../rules/grade { Grade }
+import ../rules/river { River }
+import ../rules/vector { Vector }
 import ./pastry
 import ./pen { Pen, caption, disc, hoop, upright }
 import ./rings
@@ -30,13 +32,36 @@ fn draw_route(pen: Pen, forecast: Forecast) {
     disc(pen, mark.position, 3.0, if mark.down == :first { "#fff" } else { "#d9366f" })
   }
 
-  if forecast.ring.stage is :lost(_, _) {
-    caption(pen, "Drain!", last.position, 16, warning, above: 30.0)
-  } else {
-    hoop(pen, last.position, forecast.ring.doughnut.cut.radius, 2.0, "rgb(255 255 255 / 0.8)")
-    upright(pen, last.position, () => pastry.draw_tag(pen, forecast.ring.doughnut))
+  doughnut = forecast.ring.doughnut
+  match forecast.ring.stage {
+    :lost(_, _) => caption(pen, "Drain!", forecast.marks[0].position, 16, warning, above: 36.0)
+
+    // A final result goes at the target, where the player is looking.
+    :boxed => upright(pen, forecast.marks[0].position, () => pastry.draw_tag(pen, doughnut))
+    else => {
+      hoop(pen, last.position, doughnut.cut.radius, 2.0, "rgb(255 255 255 / 0.8)")
+      upright(pen, last.position, () => pastry.draw_tag(pen, doughnut))
+    }
   }
 }
+
+// Names the parts of a river, for someone who hasn't tossed into it yet.
+pub fn draw_names(pen: Pen, river: River) {
+  for ramp in river.ramps {
+    draw_name(pen, "Ramp", river.bed.point_at(ramp.along, ramp.lane.middle()))
+  }
+
+  for channel in river.channels {
+    middle = river.bed.point_at((channel.from + channel.to) / 2.0, channel.lane.middle())
+    draw_name(pen, "Fast", middle)
+  }
+
+  for pool in river.pools { draw_name(pen, "Hot", pool.center) }
+  for whirlpool in river.whirlpools { draw_name(pen, "Whirlpool", whirlpool.center) }
+  for drain in river.drains { draw_name(pen, "Drain", drain.center) }
+}
+
+fn draw_name(pen: Pen, name: Str, center: Vector) { caption(pen, name, center, 15, "#fff3dc") }
 
 // Each boxed doughnut's points are left where it landed, so that a good spot can be found again.
 pub fn draw_results(pen: Pen, game: Game) {

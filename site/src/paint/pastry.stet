@@ -63,15 +63,22 @@ fn trace_ring(pen: Pen, radius: F64, seed: Int) {
 
 // A label with the browning of both faces, since the one that's cooking can't be seen.
 pub fn draw_tag(pen: Pen, doughnut: Doughnut) {
-  top = -doughnut.cut.radius - 21.0
-  slab(pen, Rectangle(-30.0, top - 1.5, 60.0, 19.0), 7.0, "rgb(40 22 10 / 0.85)")
-  pen.font = "bold 12px ui-rounded, system-ui, sans-serif"
+  top = tag_top(pen, doughnut.cut.radius)
+  slab(pen, Rectangle(-36.0, top - 1.5, 72.0, 21.0), 7.0, "rgb(40 22 10 / 0.85)")
+  pen.font = "bold 13px ui-rounded, system-ui, sans-serif"
   pen.text_align = :center
   pen.text_baseline = :middle
-  for (face, left) in [(Face.first, -28.5), (Face.second, 0.5)] {
+  for (face, left) in [(Face.first, -34.5), (Face.second, 0.5)] {
     percent = doughnut.percent(face)
-    slab(pen, Rectangle(left, top, 28.0, 16.0), 5.5, crust_color(percent))
-    pen.fill_style = if percent > 115 { "#fff" } else { "#28160a" }
-    pen.fill_text("{percent}", left + 14.0, top + 9.0)
+    slab(pen, Rectangle(left, top, 34.0, 18.0), 5.5, crust_color(percent))
+    pen.fill_style = if percent > 112 { "#fff" } else { "#28160a" }
+    pen.fill_text("{percent}", left + 17.0, top + 10.0)
   }
+}
+
+// A tag goes above its doughnut, unless the top of the canvas would cut it off.
+fn tag_top(pen: Pen, radius: F64) -> F64 {
+  above = -radius - 23.0
+  to_pixels = pen.get_transform()
+  if to_pixels.f + above * to_pixels.d < 0.0 { radius + 5.0 } else { above }
 }

@@ -23,7 +23,7 @@ pub fn review(ring: Ring, number: Int) -> Text {
     :lost(:missed, _) => "missed the oil. Toss when the target is white."
     :lost(:drained, _) => "went down a drain. Try another lane."
     _ if mark.verdict == :golden => "is golden on both faces. Lovely!"
-    _ if ring.doughnut.browning(:second) == 0 => "never flipped. Land it upstream of a ramp."
+    _ if ring.doughnut.browning(:second) == 0 => "never flipped. Pick a lane with a ramp ahead."
     else =>
       "is {mark.verdict.name} on its {mark.face.name} face, at {percent}. {remedy(mark.verdict)}"
   }

@@ -10,7 +10,7 @@ fn review_after(first_seconds: F64, second_seconds: F64) -> Text {
 
 test "the advice is about the worse face" {
   expect review_after(6.0, 6.0) == "Number 3 is golden on both faces. Lovely!"
-  expect review_after(6.0, 0.0) == "Number 3 never flipped. Land it upstream of a ramp."
+  expect review_after(6.0, 0.0) == "Number 3 never flipped. Pick a lane with a ramp ahead."
   expect review_after(6.0, 3.0)
     == "Number 3 is pale on its second face, at 50. Give that face more time, or hotter oil."
   expect review_after(9.0, 5.0)
