@@ -35,3 +35,9 @@ task cancel_on_leaving {
     cancel()
   }
 }
+
+task cancel_on_pausing {
+  run while play.is_paused
+
+  cancel()
+}

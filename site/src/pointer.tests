@@ -45,3 +45,14 @@ test "on a phone, the first finger aims, and a touch that's interrupted tosses n
   tab.tap(river())
   expect tally(tab) == "11 1 0 0"
 }
+
+test "a press that a popup interrupts tosses nothing, and the next one works" {
+  tab = open_game()
+  tab.finger_down(river(), 500.0, 150.0)
+  tab.press("?")
+  tab.finger_up()
+  tab.press("escape")
+  expect tally(tab) == "12 0 0 0"
+  tab.tap(river())
+  expect tally(tab) == "11 1 0 0"
+}
