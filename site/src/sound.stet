@@ -18,7 +18,7 @@ pub fn toggle() { @muting.set(not @is_muted) }
 pub fn whoosh() {
   if @speaker is none and window.supports("AudioContext") {
     context = AudioContext()
-    @speaker = Speaker { context, crackle: record_crackle(context) }
+    @speaker = Speaker { context, crackle: record_crackle() }
   }
 
   tone(180.0, 520.0, 0.18)
@@ -41,7 +41,7 @@ pub fn announce(happening: Happening, verdict: Verdict) {
 }
 
 // A second of soft hiss, with a few loud pops in it.
-fn record_crackle(context: AudioContext) -> AudioBuffer {
+fn record_crackle() -> AudioBuffer {
   length = 44_100
   var rng = random.new(12)
   samples = List.filled_by(length, _ => {
