@@ -1,5 +1,9 @@
 import test_tabs { css, wait }
-import ./player { color_at, is_dough, is_oil, is_tile, open_game, point_at, toss }
+import ./player { color_at, is_dough, is_oil, is_tile, lose, open_game, point_at, river_tab, toss }
+import ./rules/aim { Aim }
+import ./rules/course { Course }
+import ./rules/fixtures { pass_time }
+import ./rules/game { Game }
 
 with test_tabs
 
@@ -64,4 +68,36 @@ test "the target's tag forecasts the first face on its left, and the second on i
   (left, right) = (color_at(tab, 849.8, 472.0), color_at(tab, 887.0, 472.0))
   expect (left.r, left.g, left.b) == (159, 91, 34)
   expect (right.r, right.g, right.b) == (250, 242, 220)
+
+  // The fourth ring is a mini, which would brown a third more.
+  lose(tab, 3)
+  point_at(tab, 882.5, 506.3)
+  wait(400ms)
+  mini = color_at(tab, 849.8, 476.0)
+  expect (mini.r, mini.g, mini.b) == (84, 44, 22)
+}
+
+test "a floating ring's tag follows it, and shows the face that can't be seen" {
+  var game = Game(Course.butter_bend.river())
+  expect game.toss(Aim(-17.0, 38.0))
+  pass_time(edit game, 5)
+  :frying(body) = game.rings[0].stage else panic("the ring isn't frying")
+
+  tab = open_game()
+  toss(tab, -17.0, 38.0)
+  wait(3800ms)
+
+  // It has been in plain oil for 4.3 of a classic's 6 seconds, which browns it to 71.
+  tag = color_at(tab, body.position.x - 30.0, body.position.y - 34.0)
+  expect (tag.r, tag.g, tag.b) == (228, 175, 99)
+}
+
+test "a route starts out white, and a ramp's pink lip is in its own lane" {
+  tab = open_game()
+  tab.click(river_tab("Cruller Creek"))
+  point_at(tab, 600.0, 340.0)
+  wait(400ms)
+  expect color_at(tab, 600.0, 340.0).g == 255
+  lip = color_at(tab, 934.0, 362.0)
+  expect (lip.r, lip.g, lip.b) == (0xd9, 0x36, 0x6f)
 }
