@@ -24,14 +24,14 @@ These are **proved**, for any river and any tosses:
 
 - **Only the face in the oil browns.** The face that's up doesn't, and neither does a ring that's waiting, in the air, boxed or lost.
 - **Browning never reverses.**
-- **Each doughnut is graded by its worse face.** It's called golden just when both faces are, and one raw or burnt face makes it worth nothing. The score is the sum of the boxed doughnuts' grades.
+- **Each doughnut is graded by its worse face,** which is the one further from 100. It's called golden just when both faces are, and one raw or burnt face makes it worth nothing. The score is the sum of the boxed doughnuts' grades.
 - **The numbers waiting, floating, boxed and lost add up to twelve.** The brief has no count for a ring in the air, so it's counted as floating.
 - Rings go one at a time. A toss is accepted just when one is waiting and the last has landed, and it changes only that ring. A ring that's boxed or lost never changes again.
 - Of a record and a new box, the one that's kept has the higher score.
 
 These are **only tested**:
 
-- That the face in the oil does brown, and how fast. The currents, ramps, whirlpools, drains, bumps and cooling.
+- That the face in the oil does brown, and how fast. The points between full marks and none. The currents, ramps, whirlpools, drains, bumps and cooling.
 - That every dozen finishes with no ring stuck or over the bank, and that each river can give three stars.
 - That a lone ring ends as its forecast says.
 - The page: its controls, the figures and colors that it shows, and saving the records.

@@ -38,6 +38,9 @@ pub fn Grade.new(doughnut: Doughnut) -> Grade {
   claim result.points == points_for(doughnut.percent(result.face))
   claim result.verdict == verdict_for(doughnut.percent(result.face))
   claim every face: Face { result.points <= points_for(doughnut.percent(face)) }
+  claim every face: Face {
+    (doughnut.percent(result.face) - 100).abs() >= (doughnut.percent(face) - 100).abs()
+  }
 
   // A good face never hides a bad one.
   claim (result.verdict == :golden) == (every face: Face { 88 <= doughnut.percent(face) <= 112 })
