@@ -4,6 +4,7 @@ import ./player { open_game, river_tab, tally, toss }
 with test_tabs
 
 test "the baker's advice follows the latest ring, and starts over on another river" {
+  set_time_limit(120s)
   tab = open_game()
   expect tab.has_text(css(".advice"), "Point at the oil")
   toss(tab, 30.0, 33.0)

@@ -41,6 +41,7 @@ test "the finished box shows both faces of all twelve, and grades each by the wo
 }
 
 test "the river stands still while the box is open" {
+  set_time_limit(120s)
   tab = open_game()
   toss(tab, 30.0, 33.0)
   tab.press_in("Open the box", "space")

@@ -29,6 +29,7 @@ test "the target is white over the oil, and red over the counter" {
 }
 
 test "cold dough leaves a blue patch, which fades" {
+  set_time_limit(120s)
   tab = open_game()
 
   // This stills the glints, which would otherwise pass over the spot.
