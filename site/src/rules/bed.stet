@@ -4,6 +4,7 @@ import ./vector { Circle, Vector }
 const station_spacing = 8.0
 const smoothing_rounds = 5
 const most_corrections = 12
+const halvings = 20
 
 // `along` is the distance from the source. `across` is -1 at the left bank and 1 at the right.
 pub data Place { along: F64, across: F64 }
@@ -77,6 +78,12 @@ pub fn Station.point_at(self, across: F64) -> Vector {
   @center + @heading.turned_right() * (across * @half_width)
 }
 
+fn Station.distance_ahead(self, point: Vector) -> F64 { (point - @center).dot(@heading) }
+
+fn Station.across(self, point: Vector) -> F64 {
+  (point - @center).dot(@heading.turned_right()) / @half_width
+}
+
 pub fn Bed.point_at(self, along: F64, across: F64) -> Vector { @station_at(along).point_at(across) }
 
 pub fn Bed.locate(self, point: Vector) -> Place {
@@ -85,21 +92,28 @@ pub fn Bed.locate(self, point: Vector) -> Place {
     if station.center.distance(point) < @stations[nearest].center.distance(point) { nearest = i }
   }
 
-  @locate_near(point, F64(nearest) * station_spacing)
+  // The point may be far outside a bend, where each of `locate_near`'s corrections would overshoot
+  // more than the last. Halving a stretch of the river can't stray from it.
+  var along = F64(nearest - 2) * station_spacing, stretch = 4.0 * station_spacing
+  for _ in 0..halvings {
+    stretch /= 2.0
+    if @station_at(along + stretch).distance_ahead(point) >= 0.0 { along += stretch }
+  }
+
+  Place { along, across: @station_at(along).across(point) }
 }
 
 // This follows something that has moved only a little since it was at `guess`.
 pub fn Bed.locate_near(self, point: Vector, guess: F64) -> Place {
   var along = guess, station = @station_at(guess)
   for _ in 0..most_corrections {
-    error = (point - station.center).dot(station.heading)
+    error = station.distance_ahead(point)
     if error.abs() < 0.0001 { break }
     along += error
     station = @station_at(along)
   }
 
-  offset = (point - station.center).dot(station.heading.turned_right())
-  Place { along, across: offset / station.half_width }
+  Place { along, across: station.across(point) }
 }
 
 pub fn Bed.has(self, place: Place) -> Bool {

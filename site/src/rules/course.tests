@@ -1,8 +1,10 @@
 import ./aim { Aim, counter_height, counter_width }
-import ./doughnut { Cut }
+import ./doughnut { Cut, Doughnut }
 import ./fixtures { pass_time }
 import ./game { Game }
 import ./grade { stars_for }
+import ./ring { Ring }
+import ./vector { Vector }
 
 table good_toss(course: Course, cut: Cut) -> Aim {
   :butter_bend   | :classic => Aim(-17.0, 38.0)
@@ -40,6 +42,59 @@ test "all of every river is on the counter, and its middle is within a toss" {
   }
 }
 
+// The river's outline, down its left bank and back up its right.
+fn banks_of(bed: Bed) -> List<Vector> {
+  bed.stations.map(station => station.point_at(-1.0))
+    + bed.stations.reversed().map(station => station.point_at(1.0))
+}
+
+// This judges `Bed.locate`, so it mustn't use that. A ray from inside an outline crosses it an odd
+// number of times.
+fn is_inside(banks: [Vector], point: Vector) -> Bool {
+  var crossings = 0
+  for i, from in banks {
+    to = banks[(i + 1) % banks.size]
+    if (from.y > point.y) == (to.y > point.y) { continue }
+    if point.x < from.toward(to, (point.y - from.y) / (to.y - from.y)).x { crossings += 1 }
+  }
+
+  crossings % 2 == 1
+}
+
+// The outline's straight sides cut a hair off each bend, so this close either answer will do.
+fn is_on_edge(banks: [Vector], point: Vector) -> Bool {
+  nudges = [Vector(0.2, 0.0), Vector(-0.2, 0.0), Vector(0.0, 0.2), Vector(0.0, -0.2)]
+  nudges.any(nudge => is_inside(banks, point + nudge) != is_inside(banks, point))
+}
+
+fn splashes(river: River, aim: Aim) -> Bool {
+  var ring = Ring { doughnut: Doughnut(:classic), stage: :flying(aim, aim.flight_seconds()) }
+  ring.advance(river) is some((:splashed, _))
+}
+
+test "dough that lands on the counter, far outside a bend, is lost" {
+  expect not splashes(Course.butter_bend.river(), Aim(-63.5, 98.5))
+  expect not splashes(Course.cruller_creek.river(), Aim(-75.0, 2.0))
+  expect not splashes(Course.fritter_falls.river(), Aim(-75.0, 14.0))
+  expect not splashes(Course.glaze_canyon.river(), Aim(-75.0, 21.0))
+}
+
+test "for every toss that there is, dough splashes just if it lands between the banks" {
+  set_time_limit(120s)
+  river = each(Course.all).river()
+  banks = banks_of(river.bed)
+  var misjudged = List<Aim>()
+  for half_degrees in -150..=150 {
+    for half_steps in 0..=200 {
+      aim = Aim(F64(half_degrees) / 2.0, F64(half_steps) / 2.0)
+      is_right = splashes(river, aim) == is_inside(banks, aim.landing())
+      if not is_right and not is_on_edge(banks, aim.landing()) { misjudged.push(aim) }
+    }
+  }
+
+  expect misjudged == []
+}
+
 type Hundredths = Int where 0 <= it <= 100
 data Spot { down: Hundredths, over: Hundredths }
 
@@ -63,6 +118,7 @@ test "however a dozen is crowded in, no ring leaves the oil or gets stuck" (
     for ring in game.rings {
       if ring.stage is :frying(body) {
         expect game.river.bed.locate(body.position).across.abs() < 1.0
+        expect is_inside(banks_of(game.river.bed), body.position)
       }
     }
   }
