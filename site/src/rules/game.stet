@@ -1,7 +1,7 @@
 // A dozen doughnuts on one river.
 import ./aim { Aim }
 import ./chill { Chill, cooling }
-import ./doughnut { Cut, Doughnut }
+import ./doughnut { Cut, Doughnut, Face }
 import ./grade { Grade, Points, points_for }
 import ./record { Score }
 import ./ring { Crowding, Event, Ring, Stage, ages_fairly, tick, ticks_per_second }
@@ -24,6 +24,18 @@ pub type Game {
   ticks: Int = 0,
 }
   claim @rings.size == 12
+  // Rings go one at a time, and in order: none leaves the tray until all before it have landed.
+  claim every later in 0..@rings.size {
+    every earlier in 0..later {
+      if @rings[earlier].stage is :waiting | :flying(_, _) { @rings[later].stage is :waiting }
+    }
+  }
+  // Dough that hasn't met the oil is raw, and has its first face down.
+  claim every ring in @rings {
+    if ring.stage is :waiting | :flying(_, _) | :lost(:missed, _) {
+      ring.doughnut.down == :first and every face: Face { ring.doughnut.browning(face) == 0 }
+    }
+  }
 
 pub data Tally { waiting: Int, floating: Int, boxed: Int, lost: Int }
 
@@ -78,6 +90,7 @@ pub fn Game.toss(edit self, aim: Aim) -> Bool {
   spec is_air_clear = every ring in old @rings { ring.stage is not :flying(_, _) }
   claim result == (has_dough and is_air_clear)
   claim if not result { identical(self, old self) }
+  claim identical(@river, old @river) and identical(@chills, old @chills) and @ticks == old @ticks
 
   // One waiting ring takes off, and nothing else about any ring changes.
   claim every i in 0..dozen {
@@ -98,6 +111,7 @@ pub fn Game.toss(edit self, aim: Aim) -> Bool {
 // Lets one tick pass.
 pub fn Game.advance(edit self) -> List<Event> {
   claim every i in 0..dozen { ages_fairly(old @rings[i], @rings[i]) }
+  claim identical(@river, old @river)
 
   if @is_under_way() { @ticks += 1 }
   for edit chill in @chills { chill.advance(@river, tick) }

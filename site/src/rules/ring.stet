@@ -43,6 +43,20 @@ pub data Crowding { shove: Vector = Vector {}, cooling: F64 = 0.0 }
 
 pub fn Ring.is_done(self) -> Bool { @stage is :boxed | :lost(_, _) }
 
+// A ring only goes onward, skips no stage, and can't be steered once it's in the air.
+spec fn may_follow(before: Stage, after: Stage) -> Bool {
+  match before {
+    :waiting => after is :waiting
+    :flying(aim, _) => match after {
+      :flying(held, _) => identical(held, aim)
+      else => after is :frying(_) | :lost(:missed, _)
+    }
+    :frying(_) => after is :frying(_) | :tumbling(_, _) | :boxed | :lost(:drained, _)
+    :tumbling(_, _) => after is :tumbling(_, _) | :frying(_)
+    :boxed | :lost(_, _) => identical(after, before)
+  }
+}
+
 // All that the passing of time may do to a ring.
 pub spec fn ages_fairly(before: Ring, after: Ring) -> Bool {
   (was, now) = (before.doughnut, after.doughnut)
@@ -51,9 +65,15 @@ pub spec fn ages_fairly(before: Ring, after: Ring) -> Bool {
     (before.stage is :frying(_) and face == was.down) or now.browning(face) == was.browning(face)
   }
 
-  waits_for_toss = (before.stage is :waiting) == (after.stage is :waiting)
-  stays_done = not before.is_done() or identical(after, before)
-  never_reverses and only_in_oil and waits_for_toss and stays_done
+  is_tipped = before.stage is :frying(_) and after.stage is :tumbling(_, _)
+  turns_by_tumbling = (now.down != was.down) == is_tipped
+  stays_done = before.stage is not :boxed | :lost(_, _) or identical(after, before)
+  never_reverses
+    and only_in_oil
+    and turns_by_tumbling
+    and stays_done
+    and now.cut == was.cut
+    and may_follow(before.stage, after.stage)
 }
 
 // Returns what happened in this tick, and where.
