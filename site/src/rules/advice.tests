@@ -16,3 +16,10 @@ test "the advice is about the worse face" {
   expect review_after(9.0, 5.0)
     == "Number 3 is dark on its first face, at 150. Give that face less time, or a faster lane."
 }
+
+test "a raw face needs more time, and a burnt one less" {
+  expect review_after(6.0, 1.5)
+    == "Number 3 is raw on its second face, at 25. Give that face more time, or hotter oil."
+  expect review_after(6.0, 10.5)
+    == "Number 3 is burnt on its second face, at 175. Give that face less time, or a faster lane."
+}

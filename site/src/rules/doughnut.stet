@@ -46,7 +46,12 @@ pub fn Doughnut.browning(self, face: Face) -> Browning {
   if face == :first { @first } else { @second }
 }
 
-pub fn Doughnut.percent(self, face: Face) -> Percent { @browning(face) / per_percent }
+pub fn Doughnut.percent(self, face: Face) -> Percent {
+  // The rules of frying speak of browning, and those of grading of percents. This joins them.
+  claim result * 10_000 <= @browning(face) < (result + 1) * 10_000
+
+  @browning(face) / per_percent
+}
 
 pub fn Doughnut.fry(edit self, seconds: F64, heat: F64) {
   speed = ((heat - usual_heat) / degrees_to_double).exp2()

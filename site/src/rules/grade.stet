@@ -21,6 +21,8 @@ pub data Grade { face: Face, points: Points, verdict: Verdict }
 pub fn points_for(percent: Percent) -> Points {
   claim (result == 100) == (95 <= percent <= 105)
   claim (result == 0) == (percent <= 45 or percent >= 155)
+  claim if 45 <= percent <= 95 { result == 100 - 2 * (95 - percent) }
+  claim if 105 <= percent <= 155 { result == 100 - 2 * (percent - 105) }
 
   (110 - 2 * (percent - 100).abs()).clamp(0, 100)
 }
@@ -31,6 +33,18 @@ pub table verdict_for(percent: Percent) -> Verdict {
   88..=112  => :golden
   113..=154 => :dark
   else      => :burnt
+}
+
+pub proof fn verdicts_run_from_raw_to_burnt(percent: Percent) {
+  claim (verdict_for(percent) is :raw | :pale) == (percent < 88)
+  claim (verdict_for(percent) is :dark | :burnt) == (percent > 112)
+  claim (verdict_for(percent) is :raw | :burnt) == (points_for(percent) == 0)
+}
+
+pub proof fn nearer_golden_never_scores_less(nearer: Percent, further: Percent) {
+  require (nearer - 100).abs() <= (further - 100).abs()
+
+  claim points_for(nearer) >= points_for(further)
 }
 
 pub fn Grade.new(doughnut: Doughnut) -> Grade {
@@ -55,4 +69,10 @@ pub fn Grade.new(doughnut: Doughnut) -> Grade {
   Grade { face: worse, points: points_for(percent), verdict: verdict_for(percent) }
 }
 
-pub fn stars_for(score: Int) -> Stars { star_scores.count(needed => score >= needed) }
+pub fn stars_for(score: Int) -> Stars {
+  claim (result >= 1) == (score >= 500)
+  claim (result >= 2) == (score >= 800)
+  claim (result == 3) == (score >= 1050)
+
+  star_scores.count(needed => score >= needed)
+}
