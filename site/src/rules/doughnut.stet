@@ -2,7 +2,7 @@
 
 // Browning is a whole number, so that its rules can be proved exactly.
 const per_percent = 10_000
-const charred = 200 * per_percent
+pub const charred = 200 * per_percent
 
 // The oil's temperature in Celsius, away from hot pools and cold dough.
 pub const usual_heat = 180.0
@@ -20,6 +20,13 @@ pub table Cut | label: Str | radius: F64 | seconds_to_golden: F64 {
   classic     | "Classic"  | 20.0        | 6.0
   mini        | "Mini"     | 16.0        | 4.5
   jumbo       | "Jumbo"    | 24.0        | 8.0
+}
+
+// How much a face browns in some seconds, in oil of this heat.
+pub fn Cut.browning_in(self, seconds: F64, heat: F64) -> Browning {
+  speed = ((heat - usual_heat) / degrees_to_double).exp2()
+  percent = 100.0 * speed * seconds / @seconds_to_golden
+  (percent * F64(per_percent)).round().to_int_clamped(0, charred)
 }
 
 // Other files can't write these fields, so a doughnut changes only by `fry` and `flip`.
@@ -53,11 +60,7 @@ pub fn Doughnut.percent(self, face: Face) -> Percent {
   @browning(face) / per_percent
 }
 
-pub fn Doughnut.fry(edit self, seconds: F64, heat: F64) {
-  speed = ((heat - usual_heat) / degrees_to_double).exp2()
-  percent = 100.0 * speed * seconds / @cut.seconds_to_golden
-  @brown((percent * F64(per_percent)).round().to_int_clamped(0, charred))
-}
+pub fn Doughnut.fry(edit self, seconds: F64, heat: F64) { @brown(@cut.browning_in(seconds, heat)) }
 
 fn Doughnut.brown(edit self, amount: Browning) {
   claim @down == old @down and @cut == old @cut

@@ -63,6 +63,18 @@ test "a ring that follows close behind another comes out paler" {
   expect first_faces(1) == (49, 35)
 }
 
+test "dough that lands ahead of a flipped ring makes its second face paler" {
+  var game = Game(ramp_river())
+  expect game.toss(into_oil)
+  pass_time(edit game, 4)
+  expect game.toss(Aim(0.0, 59.0))
+  pass_time(edit game, 5)
+
+  // Alone, it comes out at 49 and 58. The cool patch lands 64 ahead of it, and passing through that
+  // leaves 0.75 of 58.3.
+  expect Face.all.map(face => Int(game.rings[0].doughnut.percent(face))) == [49, 43]
+}
+
 test "a ring that lands on another knocks it aside" {
   var game = Game(ramp_river())
   expect game.toss(into_oil)

@@ -1,7 +1,7 @@
 // One ring of dough's journey, from the tray to the box.
 import ./aim { Aim }
 import ./body { Body }
-import ./doughnut { Doughnut, Face }
+import ./doughnut { Doughnut, Face, charred }
 import ./river { River }
 import ./vector { Vector }
 
@@ -83,6 +83,13 @@ pub fn Ring.advance(
   crowding: Crowding = Crowding {},
 ) -> (Happening, Vector)? {
   claim ages_fairly(old self, self)
+
+  // Whichever face is down, it browns by the heat of the oil there, less the cooling.
+  spec was = old @doughnut
+  claim if old @stage is :frying(body) {
+    gain = was.cut.browning_in(tick, river.heat_at(body.position) - crowding.cooling)
+    @doughnut.browning(was.down) == min(was.browning(was.down) + gain, charred)
+  }
 
   match @stage {
     :flying(aim, seconds) if seconds >= aim.flight_seconds() => return @land(river, aim)

@@ -2,11 +2,11 @@ import ./fixtures { straight_river }
 import ./river { Lane, Ramp }
 import ./vector { Circle }
 
-fn journey(river: River, aim: Aim) -> (Ring, List<Happening>) {
+fn journey(river: River, aim: Aim, crowding: Crowding = Crowding {}) -> (Ring, List<Happening>) {
   var ring = Ring { doughnut: Doughnut(:classic), stage: :flying(aim, 0.0) }
   var happenings = List<Happening>()
   while not ring.is_done() {
-    if ring.advance(river) is some((happening, _)) { happenings.push(happening) }
+    if ring.advance(river, crowding) is some((happening, _)) { happenings.push(happening) }
   }
 
   (ring, happenings)
@@ -33,6 +33,17 @@ test "a ramp flips a ring, and neither face browns in the air" {
 
   // It has 2.98 seconds before the ramp, half a second in the air and 3.5 after.
   expect faces(ring) == [49, 58]
+}
+
+test "cool oil slows both faces, and a hot pool speeds up both" {
+  river = with_ramp(Lane(-1.0, 1.0))
+
+  // Twenty degrees halves 49.7 and 58.3.
+  expect faces(journey(river, gentle_toss, Crowding { cooling: 20.0 }).0) == [24, 29]
+
+  // Sixteen degrees multiplies them by 1.74. This river's speed makes up for the pool's slowing.
+  all_pool = River { ..river, speed: 100.0 / 0.65, pools: [Circle(600.0, 340.0, 900.0)] }
+  expect faces(journey(all_pool, gentle_toss).0) == [86, 101]
 }
 
 test "a ramp doesn't flip a ring that passes beside it or lands beyond it" {
