@@ -4,7 +4,7 @@ import ./chill { Chill, cooling }
 import ./doughnut { Cut, Doughnut, Face }
 import ./grade { Grade, Points, points_for }
 import ./record { Score }
-import ./ring { Crowding, Event, Ring, Stage, ages_fairly, tick, ticks_per_second }
+import ./ring { Crowding, Event, Ring, Stage, ages_fairly, flips_fairly, tick, ticks_per_second }
 import ./river { River }
 
 pub const dozen = 12
@@ -111,6 +111,7 @@ pub fn Game.toss(edit self, aim: Aim) -> Bool {
 // Lets one tick pass.
 pub fn Game.advance(edit self) -> List<Event> {
   claim every i in 0..dozen { ages_fairly(old @rings[i], @rings[i]) }
+  claim every i in 0..dozen { flips_fairly(@river, old @rings[i], @rings[i]) }
   claim identical(@river, old @river)
 
   if @is_under_way() { @ticks += 1 }

@@ -2,7 +2,7 @@
 import ./aim { Aim }
 import ./body { Body }
 import ./doughnut { Doughnut, Face, charred }
-import ./river { River }
+import ./river { Ramp, River }
 import ./vector { Vector }
 
 // Time passes in ticks of one length, so the same tosses end the same way on every screen.
@@ -76,6 +76,25 @@ pub spec fn ages_fairly(before: Ring, after: Ring) -> Bool {
     and may_follow(before.stage, after.stage)
 }
 
+spec fn is_ahead(ramp: Ramp, ring: Ring) -> Bool { ring.furthest < ramp.along }
+
+// Each flip uses up a ramp or a whirlpool, and a ring in the river never gets one back. So none
+// flips it twice, however it's bumped.
+pub spec fn flips_fairly(river: River, before: Ring, after: Ring) -> Bool {
+  (passed_before, passed_after) = (before.whirlpools_passed, after.whirlpools_passed)
+  uses_ramp = any ramp in river.ramps { is_ahead(ramp, before) and not is_ahead(ramp, after) }
+  uses_whirlpool = any i in 0..river.whirlpools.size {
+    passed_after.has(i) and not passed_before.has(i)
+  }
+
+  regains_ramp = any ramp in river.ramps { is_ahead(ramp, after) and not is_ahead(ramp, before) }
+  regains_whirlpool = any i in passed_before { not passed_after.has(i) }
+
+  is_in_river = before.stage is :frying(_) | :tumbling(_, _)
+  (after.doughnut.down == before.doughnut.down or uses_ramp or uses_whirlpool)
+    and not (is_in_river and (regains_ramp or regains_whirlpool))
+}
+
 // Returns what happened in this tick, and where.
 pub fn Ring.advance(
   edit self,
@@ -83,6 +102,7 @@ pub fn Ring.advance(
   crowding: Crowding = Crowding {},
 ) -> (Happening, Vector)? {
   claim ages_fairly(old self, self)
+  claim flips_fairly(river, old self, self)
 
   // Whichever face is down, it browns by the heat of the oil there, less the cooling.
   spec was = old @doughnut

@@ -72,6 +72,56 @@ test "a whirlpool holds a ring for a while, flips it once and lets it go" {
   expect faces(ring)[0] == 67
 }
 
+test "a ring that's bumped back over a ramp or a whirlpool isn't flipped by it again" {
+  with_whirlpool = River { ..straight_river(), whirlpools: [Circle(600.0, 340.0, 45.0)] }
+  for river in [with_ramp(Lane(-1.0, 1.0)), with_whirlpool] {
+    var ring = Ring { doughnut: Doughnut(:classic), stage: :flying(gentle_toss, 0.0) }
+    var happenings = List<Happening>(), shove = Vector {}, has_gone_back = false
+    for _ in 0..20 * ticks_per_second {
+      if ring.advance(river, Crowding { shove }) is some((happening, _)) {
+        happenings.push(happening)
+      }
+
+      :frying(body) = ring.stage else continue
+      if body.position.x > 750.0 and not has_gone_back { shove = Vector(-10.0, 0.0) }
+      if body.position.x < 550.0 and shove.x < 0.0 {
+        shove = Vector {}
+        has_gone_back = true
+      }
+    }
+
+    expect has_gone_back and happenings == [:splashed, :flipped, :boxed]
+  }
+}
+
+test "a second ramp puts the first face back in the oil" {
+  ramps = [300.0, 600.0].map(along => Ramp { along, lane: Lane(-1.0, 1.0) })
+
+  // The first face has 1.98 seconds and then 1.5 more, and the second has the 2.5 between.
+  expect faces(journey(River { ..straight_river(), ramps }, gentle_toss).0) == [58, 41]
+}
+
+test "a second whirlpool holds a ring for as long as the first did, and flips it back" {
+  whirlpools = [450.0, 800.0].map(x => Circle(x, 340.0, 45.0))
+  river = River { ..straight_river(), whirlpools }
+  var ring = Ring { doughnut: Doughnut(:classic), stage: :flying(gentle_toss, 0.0) }
+  var ticks_held = [0, 0]
+  for _ in 0..20 * ticks_per_second {
+    for i, face in Face.all {
+      if ring.doughnut.down == face
+          and ring.stage is :frying(body)
+          and whirlpools[i].has(body.position) {
+        ticks_held[i] += 1
+      }
+    }
+
+    _ = ring.advance(river)
+  }
+
+  expect ticks_held.all(ticks => (F64(ticks) * tick).is_near(1.5, 0.01))
+  expect ring.stage is :boxed and ring.doughnut.down == :first
+}
+
 test "a drain takes a ring that floats over it, and not one that passes by" {
   in_the_way = River { ..straight_river(), drains: [Circle(600.0, 350.0, 25.0)] }
   to_one_side = River { ..straight_river(), drains: [Circle(600.0, 380.0, 25.0)] }
