@@ -7,9 +7,13 @@ import ./controls { Controls, IconButton }
 import ./help { Help }
 import ./keys
 import ./play
+import ./records
 import ./rivers { RiverTabs }
 import ./sound
 import ./stage { Stage }
+
+// Nothing else can write over a record.
+claim never uses Storage.set except [records.submit, sound.toggle]
 
 view Page() {
   <main class="dark" on.keydown={keys.press(event)}>

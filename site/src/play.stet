@@ -8,7 +8,6 @@ import ./rules/course { Course }
 import ./rules/forecast { Forecast }
 import ./rules/game { Game }
 import ./rules/grade { Grade }
-import ./rules/record { Record }
 import ./rules/ring { tick }
 import ./sound
 
@@ -114,7 +113,7 @@ action present_box() {
 }
 
 fn finish() {
-  records.submit(@course, Record { score: @game.score(), seconds: @game.seconds() })
+  records.submit(@course, @game)
   present_box()
 }
 

@@ -15,6 +15,10 @@ test "a finished box is remembered for its own river" {
   tab.reload()
   expect tab.texts(css("[role=tab]"))
     == ["Butter Bend ☆☆☆ 100", "Cruller Creek ★★☆ 820", "Fritter Falls ☆☆☆", "Glaze Canyon ☆☆☆"]
+
+  // The one ring that's boxed is the last to finish, after 0.69 + 6.3 + 0.5 + 5.85 seconds.
+  tab.click("Open the box")
+  expect tab.texts(css(".box .best")) == ["Your best here is 100 in 13 seconds."]
 }
 
 test "a worse box leaves the record alone" {
@@ -25,4 +29,26 @@ test "a worse box leaves the record alone" {
   lose(tab, 12)
   wait(2s)
   expect tab.texts(css(".box .best")) == ["Your best here is 820 in 44 seconds."]
+}
+
+test "of two boxes with the same score, the quicker is kept" {
+  set_time_limit(120s)
+  (held, kept) = each((10, 9), (8, 8))
+  tab = open_game()
+  tab.store(:local, "records", `{"best":{"butter_bend":{"score":0,"seconds":` + "{held}" + `}}}`)
+
+  // The twelfth is tossed after 8.8 seconds, and flies for half a second.
+  lose(tab, 12)
+  wait(2s)
+  expect tab.texts(css(".summary")) == ["0 points in 9 seconds. The next star is at 500."]
+  expect tab.texts(css(".box .best")) == ["Your best here is 0 in {kept} seconds."]
+}
+
+test "a dozen that's left or thrown out sets no record" {
+  tab = open_game()
+  lose(tab, 1)
+  for title in ["Cruller Creek", "Butter Bend"] { tab.click(river_tab(title)) }
+  tab.click("Start again")
+  tab.click("Throw it out")
+  expect tab.stored(:local, "records") is none
 }

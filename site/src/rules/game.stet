@@ -3,7 +3,7 @@ import ./aim { Aim }
 import ./chill { Chill, cooling }
 import ./doughnut { Cut, Doughnut, Face }
 import ./grade { Grade, Points, points_for }
-import ./record { Score }
+import ./record { Record, Score }
 import ./ring { Crowding, Event, Ring, Stage, ages_fairly, flips_fairly, tick, ticks_per_second }
 import ./river { River }
 
@@ -41,6 +41,7 @@ pub data Tally { waiting: Int, floating: Int, boxed: Int, lost: Int }
 
 pub fn Game.new(river: River) -> Game {
   claim every ring in result.rings { ring.stage is :waiting }
+  claim result.ticks == 0 and result.chills.is_empty() and identical(result.river, river)
 
   Game { river, rings: cuts.map(cut => Ring { doughnut: Doughnut(cut) }) }
 }
@@ -76,7 +77,11 @@ pub fn Game.can_toss(self) -> Bool {
   @next() is not none and not @rings.any(ring => ring.stage is :flying(_, _))
 }
 
-pub fn Game.is_over(self) -> Bool { @rings.all(ring => ring.is_done()) }
+pub fn Game.is_over(self) -> Bool {
+  claim result == (every ring in @rings { ring.stage is :boxed | :lost(_, _) })
+
+  @rings.all(ring => ring.is_done())
+}
 
 pub fn Game.is_under_way(self) -> Bool {
   @rings.any(ring => ring.stage is not :waiting) and not @is_over()
@@ -113,6 +118,8 @@ pub fn Game.advance(edit self) -> List<Event> {
   claim every i in 0..dozen { ages_fairly(old @rings[i], @rings[i]) }
   claim every i in 0..dozen { flips_fairly(@river, old @rings[i], @rings[i]) }
   claim identical(@river, old @river)
+  spec has_begun = any ring in old @rings { ring.stage is not :waiting }
+  claim @ticks == old @ticks + (if has_begun and not old @is_over() { 1 } else { 0 })
 
   if @is_under_way() { @ticks += 1 }
   for edit chill in @chills { chill.advance(@river, tick) }
@@ -156,4 +163,14 @@ pub fn Game.score(self) -> Score {
 
 spec fn worse_points(doughnut: Doughnut) -> Int {
   min(points_for(doughnut.percent(:first)), points_for(doughnut.percent(:second)))
+}
+
+// Only a finished box can set a record.
+pub fn Game.record(self) -> Record? {
+  claim (result is not none) == @is_over()
+  claim if result is some(box) {
+    box.score == @score() and box.seconds == @ticks / ticks_per_second
+  }
+
+  if @is_over() { Record { score: @score(), seconds: @seconds() } } else { none }
 }

@@ -11,6 +11,9 @@ pub fn best_of(held: Record?, challenger: Record) -> Record {
   claim result == challenger or held == result
   claim result.score >= challenger.score
   claim if held is some(record) { result.score >= record.score }
+  claim if held is some(record) and record.score == challenger.score {
+    result.seconds == min(record.seconds, challenger.seconds)
+  }
 
   record = held else return challenger
   is_quicker = challenger.score == record.score and challenger.seconds < record.seconds
