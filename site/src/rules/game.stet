@@ -4,7 +4,9 @@ import ./chill { Chill, cooling }
 import ./doughnut { Cut, Doughnut, Face }
 import ./grade { Grade, Points, points_for }
 import ./record { Record, Score }
-import ./ring { Crowding, Event, Ring, Stage, ages_fairly, flips_fairly, tick, ticks_per_second }
+import ./ring {
+  Crowding, Event, Ring, Stage, ages_fairly, flips_fairly, news, tick, ticks_per_second,
+}
 import ./river { River }
 
 pub const dozen = 12
@@ -120,6 +122,21 @@ pub fn Game.advance(edit self) -> List<Event> {
   claim identical(@river, old @river)
   spec has_begun = any ring in old @rings { ring.stage is not :waiting }
   claim @ticks == old @ticks + (if has_begun and not old @is_over() { 1 } else { 0 })
+
+  // Points that have been won are never taken away.
+  claim @score() >= old @score()
+
+  // The page learns from these events that the box is finished, so none may be missed or made up.
+  claim every i in 0..dozen {
+    if news(old @rings[i].stage, @rings[i].stage) is some(happening) {
+      any event in result { event.index == i and event.happening == happening }
+    }
+  }
+
+  claim every event in result {
+    0 <= event.index < dozen
+      and news((old @rings)[event.index].stage, @rings[event.index].stage) == event.happening
+  }
 
   if @is_under_way() { @ticks += 1 }
   for edit chill in @chills { chill.advance(@river, tick) }

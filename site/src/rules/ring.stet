@@ -95,6 +95,17 @@ pub spec fn flips_fairly(river: River, before: Ring, after: Ring) -> Bool {
     and not (is_in_river and (regains_ramp or regains_whirlpool))
 }
 
+// What the page has to be told when a ring goes from one stage to another.
+pub spec fn news(before: Stage, after: Stage) -> Happening? {
+  match (before, after) {
+    (:flying(_, _), :frying(_)) => :splashed
+    (:frying(_), :tumbling(_, _)) => :flipped
+    (:frying(_), :boxed) => :boxed
+    (:flying(_, _) | :frying(_), :lost(loss, _)) => :lost(loss)
+    else => none
+  }
+}
+
 // Returns what happened in this tick, and where.
 pub fn Ring.advance(
   edit self,
@@ -103,6 +114,7 @@ pub fn Ring.advance(
 ) -> (Happening, Vector)? {
   claim ages_fairly(old self, self)
   claim flips_fairly(river, old self, self)
+  claim result?.0 == news(old @stage, @stage)
 
   // Whichever face is down, it browns by the heat of the oil there, less the cooling.
   spec was = old @doughnut
