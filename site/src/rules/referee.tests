@@ -1,0 +1,179 @@
+// A referee who watches a dozen, tick by tick, and works out what should happen to each ring. It
+// takes where the rings are from the game, but has its own figures and its own memory of the
+// splashes, so that a slip in the rules can't be in both.
+import random
+import ./aim { Aim }
+import ./bed { Place }
+import ./body { Body }
+import ./course { Course }
+import ./game { Game }
+import ./ring { Ring }
+import ./river { River }
+import ./vector { Vector }
+
+const tick = 1.0 / 120.0
+
+data Splash { index: Int, place: Place, time: F64 }
+
+// What has come up, so that a test can tell that it wasn't all plain sailing.
+type Sight = hot_pool | cool_first_face | cool_second_face | pile_up | ramp | whirlpool | drain
+
+type Referee {
+  river: River,
+  time: F64 = 0.0,
+  splashes: List<Splash> = [],
+  furthest: List<F64> = List.filled(12, 0.0),
+  sights: Set<Sight> = Set(),
+}
+
+fn fade(distance: F64, radius: F64) -> F64 {
+  if distance >= radius { return 0.0 }
+  if distance <= radius / 2.0 { 1.0 } else { (radius - distance) / (radius / 2.0) }
+}
+
+fn Referee.cooling(self, index: Int, point: Vector) -> F64 {
+  var degrees = 0.0
+  for splash in @splashes {
+    age = @time - splash.time
+    if splash.index == index or age >= 8.0 { continue }
+    along = min(splash.place.along + 0.6 * @river.speed * age, @river.bed.length())
+    center = @river.bed.point_at(along, splash.place.across)
+    degrees += 14.0 * (1.0 - age / 8.0) * fade(center.distance(point), 85.0 + 5.0 * age)
+  }
+
+  min(degrees, 40.0)
+}
+
+fn Referee.check_browning(edit self, index: Int, point: Vector, before: Ring, after: Ring) {
+  fades = @river.pools.map(pool => fade(pool.center.distance(point), pool.radius))
+  (warming, cooling) = (16.0 * (fades.max() else 0.0), @cooling(index, point))
+  seconds_to_golden = match before.doughnut.cut {
+    :mini => 4.5
+    :classic => 6.0
+    :jumbo => 8.0
+  }
+
+  // Golden is a million, and the game rounds each tick's gain to a whole number.
+  face = before.doughnut.down
+  gain = 1.0e6 * tick / seconds_to_golden * ((warming - cooling) / 20.0).exp2()
+  expected = min(F64(before.doughnut.browning(face)) + gain, 2.0e6)
+  expect F64(after.doughnut.browning(face)).is_near(expected, 0.501)
+
+  if warming > 0.0 { @sights.add(:hot_pool) }
+  if cooling > 0.0 {
+    @sights.add(if face == :first { :cool_first_face } else { :cool_second_face })
+  }
+}
+
+// Every ring that it overlaps in the oil pushes it away, and a larger one pushes harder.
+fn Referee.check_jostling(edit self, index: Int, was: Body, now: Body, rings: [Ring]) {
+  var push = was.push, touching = 0
+  for other, ring in rings {
+    :frying(neighbor) = ring.stage else continue
+    reach = rings[index].doughnut.cut.radius + ring.doughnut.cut.radius
+    overlap = reach - was.position.distance(neighbor.position)
+    if other == index or overlap <= 0.0 { continue }
+    away = (was.position - neighbor.position).unit()
+    push += away * (160.0 * tick * overlap * ring.doughnut.cut.radius / reach)
+    touching += 1
+  }
+
+  station = @river.bed.station_at(now.place.along)
+  clearance =
+    station.half_width - station.center.distance(now.position) - rings[index].doughnut.cut.radius
+  expected = push * (1.0 - 3.0 * tick)
+  expect clearance > -0.01
+
+  // A bank may take some of that push, but adds none.
+  expect now.push.length() < expected.length() + 0.001
+  expect clearance < 0.01 or now.push.distance(expected) < 0.001
+
+  if touching > 1 { @sights.add(:pile_up) }
+}
+
+fn Referee.check_fittings(edit self, index: Int, was: Body, after: Ring) {
+  match after.stage {
+    :frying(now) => {
+      expect not @meets_ramp(index, now.place)
+      expect not @river.drains.any(drain => drain.center.distance(now.position) < drain.radius)
+      expect now.place.along < @river.bed.length()
+    }
+    :tumbling(now, _) if @meets_ramp(index, now.place) => @sights.add(:ramp)
+    :tumbling(_, _) => {
+      expect @river.whirlpools.any(eddy => eddy.center.distance(was.position) < eddy.radius)
+      @sights.add(:whirlpool)
+    }
+    :lost(_, position) => {
+      expect @river.drains.any(drain => drain.center.distance(position) < drain.radius)
+      @sights.add(:drain)
+    }
+    else => { expect was.place.along > @river.bed.length() - 10.0 }
+  }
+}
+
+fn Referee.meets_ramp(self, index: Int, place: Place) -> Bool {
+  @river.ramps.any(ramp => {
+    @furthest[index] < ramp.along <= place.along
+      and ramp.lane.left <= place.across <= ramp.lane.right
+  })
+}
+
+fn Referee.watch_tick(edit self, edit game: Game) {
+  rings = copy game.rings
+  _ = game.advance()
+  @time += tick
+  for index, before in rings {
+    :frying(was) = before.stage else continue
+    after = game.rings[index]
+    @check_browning(index, was.position, before, after)
+    @check_fittings(index, was, after)
+    if after.stage is :frying(now) { @check_jostling(index, was, now, rings) }
+  }
+
+  for index, after in game.rings {
+    (:frying(now) | :tumbling(now, _)) = after.stage else continue
+    @furthest[index] = max(@furthest[index], now.place.along)
+    if rings[index].stage is :flying(aim, _) {
+      expect now.position == aim.landing() and after.splash == aim.landing()
+      @splashes.push(Splash { index, place: now.place, time: @time })
+    }
+  }
+}
+
+// Tosses as fast as it can, mostly at where a ring in the oil is about to be.
+fn watch_crowded_dozen(course: Course, seed: u64) -> Set<Sight> {
+  river = course.river()
+  var game = Game(river), referee = Referee { river }, rng = random.new(seed)
+  while not game.is_over() {
+    if game.can_toss() and game.next() is some(next) {
+      var along = rng.float() * river.bed.length(), across = 2.2 * rng.float() - 1.1
+      if game.rings[rng.below(next + 1)].stage is :frying(body) {
+        along = body.place.along + 80.0 + 80.0 * rng.float()
+        across = body.place.across
+      }
+
+      expect game.toss(Aim.at(river.bed.point_at(along, across)))
+    }
+
+    referee.watch_tick(edit game)
+    expect game.seconds() < 60
+  }
+
+  referee.sights
+}
+
+test "the referee agrees with every tick of a crowded dozen" (course: Course, seed: u64) {
+  set_time_limit(120s)
+  _ = watch_crowded_dozen(course, seed)
+}
+
+test "crowded dozens show the referee everything that it looks for" {
+  var sights = Set<Sight>()
+  for course in Course.all {
+    for seed in 0..5 {
+      for sight in watch_crowded_dozen(course, u64(seed)) { sights.add(sight) }
+    }
+  }
+
+  expect Sight.all.filter(sight => not sights.has(sight)) == []
+}
