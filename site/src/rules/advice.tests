@@ -17,6 +17,10 @@ test "the advice is about the worse face" {
     == "Number 3 is dark on its first face, at 150. Give that face less time, or a faster lane."
 }
 
+test "a ring that flipped as soon as it landed isn't said never to have flipped" {
+  expect review_after(0.01, 6.0).starts_with("Number 3 is raw on its first face, at 0.")
+}
+
 test "a raw face needs more time, and a burnt one less" {
   expect review_after(6.0, 1.5)
     == "Number 3 is raw on its second face, at 25. Give that face more time, or hotter oil."

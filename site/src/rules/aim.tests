@@ -8,4 +8,5 @@ test "pointing at a spot gives the nearest toss that there is" {
   expect Aim.at(Vector(500.0, 640.0)) == Aim { angle: 37.0, strength: 40.0 }
   expect Aim.at(spatula) == Aim { angle: 0.0, strength: 0.0 }
   expect Aim.at(Vector(0.0, -5000.0)) == Aim { angle: -75.0, strength: 100.0 }
+  expect Aim.at(Vector(0.0, 5000.0)) == Aim { angle: 75.0, strength: 100.0 }
 }

@@ -42,6 +42,13 @@ test "all of every river is on the counter, and its middle is within a toss" {
   }
 }
 
+test "each river leads to the next, which shows less of the route" {
+  expect Course.all.filter_map(course => course.next()) == Course.all[1..]
+  for course in Course.all {
+    if course.next() is some(next) { expect next.foresight < course.foresight }
+  }
+}
+
 // The river's outline, down its left bank and back up its right.
 fn banks_of(bed: Bed) -> List<Vector> {
   bed.stations.map(station => station.point_at(-1.0))

@@ -86,3 +86,23 @@ test "a ring that lands on another knocks it aside" {
   expect first.position.y < 330.0 and second.position.y > 360.0
   expect first.position.distance(second.position) >= 40.0
 }
+
+test "two rings on the very same spot are pushed opposite ways" {
+  var game = Game(ramp_river())
+  expect game.toss(into_oil)
+  pass_time(edit game, 1)
+  game.rings[1] = game.rings[0]
+  expect (game.crowding(0).shove.y, game.crowding(1).shove.y) == (-20.0, 20.0)
+}
+
+test "the tray has six classics, three minis and three jumbos, and names each before it's tossed" {
+  var game = Game(ramp_river()), named = List<Cut>()
+  while game.next_cut() is some(cut) {
+    named.push(cut)
+    expect game.toss(onto_counter)
+    pass_time(edit game, 1)
+  }
+
+  expect named == game.rings.map(ring => ring.doughnut.cut)
+  expect [Cut.classic, :mini, :jumbo].map(cut => named.count(other => other == cut)) == [6, 3, 3]
+}

@@ -101,6 +101,12 @@ test "a second ramp puts the first face back in the oil" {
   expect faces(journey(River { ..straight_river(), ramps }, gentle_toss).0) == [58, 41]
 }
 
+test "a ring tumbles clear over a ramp or a drain that comes just after a flip" {
+  ramps = [400.0, 430.0].map(along => Ramp { along, lane: Lane(-1.0, 1.0) })
+  river = River { ..straight_river(), ramps, drains: [Circle(625.0, 340.0, 15.0)] }
+  expect journey(river, gentle_toss).1 == [:splashed, :flipped, :boxed]
+}
+
 test "a second whirlpool holds a ring for as long as the first did, and flips it back" {
   whirlpools = [450.0, 800.0].map(x => Circle(x, 340.0, 45.0))
   river = River { ..straight_river(), whirlpools }

@@ -18,6 +18,11 @@ test "a pool is hot and slow, and fades toward its edge" {
   expect speed_at(river, 400.0, 0.0) == 65.0
 }
 
+test "where two pools overlap, the stronger one counts" {
+  pools = [Circle(600.0, 340.0, 80.0), Circle(660.0, 340.0, 80.0)]
+  expect River { ..straight_river(), pools }.heat_at(Vector(each(600.0, 660.0), 340.0)) == 196.0
+}
+
 test "a river of half the width runs twice as fast" {
   bed = Bed([Circle(0.0, 0.0, 35.0), Circle(500.0, 0.0, 35.0)])
   expect speed_at(River { bed, speed: 100.0 }, 200.0, 0.0) == 200.0
