@@ -1,5 +1,10 @@
 import test_tabs { BrowserTab, css, role, wait }
 import ./player { lose, open_game, river, river_tab, tally, toss }
+import ./rules/aim { Aim }
+import ./rules/course { Course }
+import ./rules/fixtures { pass_time }
+import ./rules/forecast { Forecast }
+import ./rules/game { Game }
 
 with test_tabs
 
@@ -45,6 +50,7 @@ test "the river stands still while the box is open" {
   tab = open_game()
   toss(tab, 30.0, 33.0)
   tab.press_in("Open the box", "space")
+  tab.press("space")
   wait(4s)
   expect tab.is_visible("The box so far")
   expect tab.texts(css(".verdict"))[..2] == ["Floating", "Waiting"]
@@ -52,6 +58,49 @@ test "the river stands still while the box is open" {
   expect tally(tab) == "11 1 0 0"
   wait(3s)
   expect tally(tab) == "11 0 1 0"
+}
+
+test "a ring that goes down a drain keeps its browning, but gets no grade" {
+  tab = open_game()
+  tab.click(river_tab("Fritter Falls"))
+  toss(tab, -24.0, 19.0)
+  wait(1s)
+  tab.click("Open the box")
+  percent = Forecast(Course.fritter_falls.river(), :classic, Aim(-24.0, 19.0), 2).ring.doughnut
+    .percent(:first)
+  expect percent > 0 and tab.texts(css(".box li"))[0] == "1. Classic {percent} 0 Down the drain"
+  expect tab.count(css(".worse")) == 0
+}
+
+test "a full box shows what the rules give for all twelve, at either of two frame rates" {
+  set_time_limit(120s)
+  var game = Game(Course.butter_bend.river())
+  for _ in 0..12 {
+    expect game.toss(Aim(-20.0, 38.0))
+    pass_time(edit game, 1)
+  }
+
+  pass_time(edit game, 14)
+  portions = List.filled_by(12, index => {
+    doughnut = game.rings[index].doughnut
+    mark = Grade(doughnut)
+    "{index + 1}. {doughnut.cut.label} {doughnut.percent(:first)} {doughnut.percent(:second)} "
+      + "{mark.verdict.label} +{mark.points}"
+  })
+
+  tab = open_game()
+  tab.set_frame_rate(each(4, 5))
+  wait(1s)
+  for _ in 0..12 {
+    tab.click(css(".toss"))
+    wait(1s)
+  }
+
+  wait(15s)
+  expect tab.texts(css(".box li")) == portions
+  expect tab.texts(css(".summary b")) == ["{game.score()} points"] and 800 <= game.score() < 1050
+  expect tab.texts(css(".rating")) == ["★★☆"] and tab.is_visible("Fit for the shop window")
+  expect tab.has_text(css(".summary"), "The next star is at 1050.")
 }
 
 test "starting again asks first, if it would waste dough" {
@@ -79,6 +128,19 @@ test "a finished box leads on to the next river, and can be opened again later" 
   expect tab.is_visible("One for the pigeons")
   tab.click("Fry another dozen")
   expect tally(tab) == "12 0 0 0" and tab.count(css(".box")) == 0
+}
+
+test "moving on keeps a dozen that's under way there, and replaces one that's finished" {
+  set_time_limit(120s)
+  (tossed, tally_after) = each((1, "11 0 0 1"), (12, "12 0 0 0"))
+  tab = open_game()
+  tab.click(river_tab("Cruller Creek"))
+  lose(tab, tossed)
+  tab.click(river_tab("Butter Bend"))
+  lose(tab, 12)
+  wait(2s)
+  tab.click("On to Cruller Creek")
+  expect tally(tab) == tally_after
 }
 
 test "starting again just as the last ring lands doesn't open an empty box" {

@@ -52,3 +52,23 @@ test "a dozen that's left or thrown out sets no record" {
   tab.click("Throw it out")
   expect tab.stored(:local, "records") is none
 }
+
+test "two tabs that finish together keep each other's records" {
+  set_time_limit(120s)
+  (one, other) = (open_game(), open_game())
+  other.click(river_tab("Cruller Creek"))
+  for tab in [one, other] {
+    tab.type("Angle", "0")
+    tab.type("Strength", "0")
+  }
+
+  for _ in 0..12 {
+    for tab in [one, other] { tab.click(css(".toss")) }
+    wait(800ms)
+  }
+
+  for tab in [one, other] {
+    expect tab.texts(css("[role=tab]"))[..3]
+      == ["Butter Bend ☆☆☆ 0", "Cruller Creek ☆☆☆ 0", "Fritter Falls ☆☆☆"]
+  }
+}
