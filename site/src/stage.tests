@@ -3,6 +3,7 @@ import ./player { color_at, is_dough, is_oil, is_tile, lose, open_game, point_at
 import ./rules/aim { Aim }
 import ./rules/course { Course }
 import ./rules/fixtures { pass_time }
+import ./rules/forecast { Forecast }
 import ./rules/game { Game }
 
 with test_tabs
@@ -101,4 +102,17 @@ test "a route starts out white, and a ramp's pink lip is in its own lane" {
   expect color_at(tab, 600.0, 340.0).g == 255
   lip = color_at(tab, 934.0, 362.0)
   expect (lip.r, lip.g, lip.b) == (0xd9, 0x36, 0x6f)
+}
+
+test "Glaze Canyon shows only the first six seconds of a route" {
+  // There are eight marks to a second.
+  marks = Forecast(Course.glaze_canyon.river(), :classic, Aim(0.0, 61.0), 30).marks
+  (early, late) = (marks[5 * 8].position, marks[7 * 8].position)
+
+  tab = open_game()
+  tab.click(river_tab("Glaze Canyon"))
+  point_at(tab, 810.0, 340.0)
+  wait(400ms)
+  expect color_at(tab, early.x, early.y).b == 255
+  expect is_oil(color_at(tab, late.x, late.y))
 }
