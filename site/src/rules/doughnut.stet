@@ -39,6 +39,7 @@ pub type Doughnut {
 
 pub fn Doughnut.new(cut: Cut) -> Doughnut {
   claim every face: Face { result.browning(face) == 0 }
+  claim result.cut == cut and result.down == :first
 
   Doughnut { cut }
 }
