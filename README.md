@@ -22,25 +22,33 @@ The river stands still while a popup is open, the tab is hidden or you're on ano
 
 These are **proved**, for any river and any tosses:
 
-- **Only the face in the oil browns.** The face that's up doesn't, and neither does a ring that's waiting, in the air, boxed or lost.
+- **Only the face in the oil browns.** The face that's up doesn't, and neither does a ring that's waiting, in the air, boxed or lost. Dough that hasn't met the oil is raw. Whichever face is down browns by the same formula, from the oil's heat less the cooling. That formula, and working out the heat and the cooling, are only tested.
 - **Browning never reverses.**
-- **Each doughnut is graded by its worse face,** which is the one further from 100. It's called golden just when both faces are, and one raw or burnt face makes it worth nothing. The score is the sum of the boxed doughnuts' grades.
+- **Each doughnut is graded by its worse face,** which is the one further from 100, in the whole numbers that the player sees. It's called golden just when both faces are from 88 to 112. A face below that is pale, or raw at 45 or less, and one above it is dark, or burnt at 155 or more. One raw or burnt face makes it worth nothing. Points and stars are as "How to play" says. The score is the sum of the boxed doughnuts' grades, and never falls.
 - **The numbers waiting, floating, boxed and lost add up to twelve.** The brief has no count for a ring in the air, so it's counted as floating.
-- Rings go one at a time. A toss is accepted just when one is waiting and the last has landed, and it changes only that ring. A ring that's boxed or lost never changes again.
-- Of a record and a new box, the one that's kept has the higher score.
+- **Rings go one at a time,** in the tray's order: none is ever off the tray until all before it have landed. A toss is accepted just when one is waiting and the last has landed, and it changes only that ring.
+- A ring leaves the tray only by a toss, keeps its aim in flight, and then lands in the oil or is lost. Only from the oil can it tumble, go down a drain or be boxed, and a tumble can end only in the oil. It never changes its cut, and once it's boxed or lost it never changes at all.
+- A ring turns over just when it starts a tumble. Each time uses up one of the river's ramps or whirlpools, and being bumped backward never gives one back. That the ring was really on that ramp or in that whirlpool is only tested.
+- The game reports each splash, flip, boxing and loss to the page, and makes none up. Its clock runs from the first toss until the last ring is done.
+- Only a finished box makes a record, which has that box's score and time. Of a record and a new box, the one that's kept has the higher score, or in a tie the shorter time, and other rivers' records are left alone. That the page hands in the right game for the right river, and that the browser saves it, is only tested.
+
+The proofs stop at the rules and the table of records, and say nothing of what's drawn. They cover the calls that return, so they don't rule out a panic, and they don't say that a ring ever gets anywhere.
+
+The compiler checks that only handing in a box and muting write to the browser's storage. A saved score is checked at run time, as it's read, to be from 0 to 1200.
 
 These are **only tested**:
 
-- That the face in the oil does brown, and how fast. The points between full marks and none. The currents, ramps, whirlpools, drains, bumps and cooling.
+- That dough splashes just when it lands between the banks. Every toss that there is, on all four rivers, is compared with the river's outline.
+- That the face in the oil does brown, and how fast. The currents, ramps, whirlpools, drains, bumps and cooling. All have examples, and a referee with its own figures checks the browning, cooling, bumps, ramps and drains on every tick of random, crowded dozens.
 - That every dozen finishes with no ring stuck or over the bank, and that each river can give three stars.
-- That a lone ring ends as its forecast says.
-- The page: its controls, the figures and colors that it shows, and saving the records.
+- That a lone ring ends as its forecast says, and that each river shows less of it.
+- The page: its controls, its pauses, the figures and colors that it shows, and saving the records, even from two tabs.
 
-The tests run the sound's code, but nothing checks what it sounds like.
+The tests run the code for the sound, the sprays and a tumble's animation, but nothing checks how they sound or look.
 
 ## The code
 
-- site/src/rules has the game, with no vars or views. Start at game.stet, and then ring.stet, whose `ages_fairly` states the rules of browning.
+- site/src/rules has the game, with no vars or views. Start at game.stet, and then ring.stet, whose `ages_fairly` and `flips_fairly` say what time may do to a ring. referee.tests repeats the rules' figures on purpose, so a change to one goes in both.
 - site/src/paint draws on the canvas.
 - The rest of site/src is the page. play.stet holds the game and its clock, and app.stet lays out the views.
 
