@@ -134,3 +134,22 @@ test "a drain takes a ring that floats over it, and not one that passes by" {
   expect journey(in_the_way, gentle_toss).1 == [:splashed, :lost(:drained)]
   expect journey(to_one_side, gentle_toss).1 == [:splashed, :boxed]
 }
+
+test "a ring that tumbles out of one whirlpool into another is held by that one too" {
+  whirlpools = [450.0, 510.0].map(x => Circle(x, 340.0, 30.0))
+  (ring, happenings) = journey(River { ..straight_river(), whirlpools }, gentle_toss)
+  expect happenings == [:splashed, :flipped, :flipped, :boxed]
+
+  // The second face is down for just the 1.5 seconds of the second whirlpool.
+  expect faces(ring)[1] == 25
+}
+
+test "a ramp or a drain works on a ring that's going round a whirlpool" {
+  river = River { ..straight_river(), whirlpools: [Circle(600.0, 340.0, 45.0)] }
+
+  // The ring comes in at the west, and its first quarter turn takes it through (600, 309).
+  ramps: List<Ramp> = [Ramp { along: 400.0, lane: Lane(-1.0, -0.3) }]
+  expect journey(River { ..river, ramps }, gentle_toss).0.doughnut.percent(:first) == 47
+  drains: List<Circle> = [Circle(600.0, 309.0, 10.0)]
+  expect journey(River { ..river, drains }, gentle_toss).1 == [:splashed, :lost(:drained)]
+}
