@@ -6,10 +6,11 @@ import ./aim { Aim }
 import ./bed { Place }
 import ./body { Body }
 import ./course { Course }
+import ./fixtures { straight_river }
 import ./game { Game }
 import ./ring { Ring }
-import ./river { River }
-import ./vector { Vector }
+import ./river { Lane, Ramp, River }
+import ./vector { Circle, Vector }
 
 const tick = 1.0 / 120.0
 
@@ -23,6 +24,9 @@ type Referee {
   time: F64 = 0.0,
   splashes: List<Splash> = [],
   furthest: List<F64> = List.filled(12, 0.0),
+  ticks_whirled: List<Int> = List.filled(12, 0),
+  // Each ring's index, with that of a whirlpool that has flipped it.
+  spent: Set<(Int, Int)> = Set(),
   sights: Set<Sight> = Set(),
 }
 
@@ -92,15 +96,22 @@ fn Referee.check_jostling(edit self, index: Int, was: Body, now: Body, rings: [R
 }
 
 fn Referee.check_fittings(edit self, index: Int, was: Body, after: Ring) {
+  whirlpool = @whirlpool_holding(index, was.position)
+  ticks_whirled = if whirlpool is none { 0 } else { @ticks_whirled[index] + 1 }
+  @ticks_whirled[index] = if after.stage is :frying(_) { ticks_whirled } else { 0 }
+
+  // A whirlpool holds a ring for 180 ticks, which may add up to a hair under its 1.5 seconds.
   match after.stage {
     :frying(now) => {
+      expect ticks_whirled <= 180
       expect not @meets_ramp(index, now.place)
       expect not @river.drains.any(drain => drain.center.distance(now.position) < drain.radius)
       expect now.place.along < @river.bed.length()
     }
     :tumbling(now, _) if @meets_ramp(index, now.place) => @sights.add(:ramp)
     :tumbling(_, _) => {
-      expect @river.whirlpools.any(eddy => eddy.center.distance(was.position) < eddy.radius)
+      expect ticks_whirled >= 180
+      @spent.add((index, whirlpool else panic("only a whirlpool adds to the count")))
       @sights.add(:whirlpool)
     }
     :lost(_, position) => {
@@ -109,6 +120,14 @@ fn Referee.check_fittings(edit self, index: Int, was: Body, after: Ring) {
     }
     else => { expect was.place.along > @river.bed.length() - 10.0 }
   }
+}
+
+fn Referee.whirlpool_holding(self, index: Int, point: Vector) -> Int? {
+  for i, eddy in @river.whirlpools {
+    if eddy.center.distance(point) < eddy.radius and not @spent.has((index, i)) { return i }
+  }
+
+  none
 }
 
 fn Referee.meets_ramp(self, index: Int, place: Place) -> Bool {
@@ -141,8 +160,7 @@ fn Referee.watch_tick(edit self, edit game: Game) {
 }
 
 // Tosses as fast as it can, mostly at where a ring in the oil is about to be.
-fn watch_crowded_dozen(course: Course, seed: u64) -> Set<Sight> {
-  river = course.river()
+fn watch_crowded_dozen(river: River, seed: u64) -> Set<Sight> {
   var game = Game(river), referee = Referee { river }, rng = random.new(seed)
   while not game.is_over() {
     if game.can_toss() and game.next() is some(next) {
@@ -164,14 +182,32 @@ fn watch_crowded_dozen(course: Course, seed: u64) -> Set<Sight> {
 
 test "the referee agrees with every tick of a crowded dozen" (course: Course, seed: u64) {
   set_time_limit(120s)
-  _ = watch_crowded_dozen(course, seed)
+  _ = watch_crowded_dozen(course.river(), seed)
+}
+
+// Three of each fitting are strewn over a short stretch, so that many touch or overlap.
+fn cluttered_river(seed: u64) -> River {
+  var river = straight_river(), rng = random.new(seed)
+  for _ in 0..3 {
+    left = 1.4 * rng.float() - 1.0
+    river.ramps.push(Ramp { along: 400.0 + 250.0 * rng.float(), lane: Lane(left, left + 0.6) })
+    river.whirlpools.push(Circle(600.0 + 250.0 * rng.float(), 290.0 + 100.0 * rng.float(), 40.0))
+    river.drains.push(Circle(600.0 + 250.0 * rng.float(), 290.0 + 100.0 * rng.float(), 8.0))
+  }
+
+  river
+}
+
+test "the referee agrees however a river's fittings are laid out" (layout: u64, seed: u64) {
+  set_time_limit(120s)
+  _ = watch_crowded_dozen(cluttered_river(layout), seed)
 }
 
 test "crowded dozens show the referee everything that it looks for" {
   var sights = Set<Sight>()
   for course in Course.all {
     for seed in 0..5 {
-      for sight in watch_crowded_dozen(course, u64(seed)) { sights.add(sight) }
+      for sight in watch_crowded_dozen(course.river(), u64(seed)) { sights.add(sight) }
     }
   }
 

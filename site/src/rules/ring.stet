@@ -78,20 +78,31 @@ pub spec fn ages_fairly(before: Ring, after: Ring) -> Bool {
 
 spec fn is_ahead(ramp: Ramp, ring: Ring) -> Bool { ring.furthest < ramp.along }
 
-// Each flip uses up a ramp or a whirlpool, and a ring in the river never gets one back. So none
-// flips it twice, however it's bumped.
+spec fn has_reached(ramp: Ramp, ring: Ring) -> Bool {
+  ring.stage is :frying(body) | :tumbling(body, _) and ramp.along <= body.place.along
+}
+
+// Each flip uses up a ramp that the ring has just reached, in that ramp's lane, or a whirlpool that
+// it's in. A ring in the river never gets one back, so none flips it twice, however it's bumped.
 pub spec fn flips_fairly(river: River, before: Ring, after: Ring) -> Bool {
   (passed_before, passed_after) = (before.whirlpools_passed, after.whirlpools_passed)
-  uses_ramp = any ramp in river.ramps { is_ahead(ramp, before) and not is_ahead(ramp, after) }
-  uses_whirlpool = any i in 0..river.whirlpools.size {
-    passed_after.has(i) and not passed_before.has(i)
+  uses_ramp = any ramp in river.ramps {
+    is_in_lane = after.stage is :tumbling(body, _) and ramp.lane.has(body.place.across)
+    is_in_lane and is_ahead(ramp, before) and has_reached(ramp, after)
   }
 
+  uses_whirlpool = any i in 0..river.whirlpools.size {
+    is_inside = before.stage is :frying(body) and river.whirlpools[i].has(body.position)
+    is_inside and passed_after.has(i) and not passed_before.has(i)
+  }
+
+  keeps_ramp = any ramp in river.ramps { is_ahead(ramp, after) and has_reached(ramp, after) }
   regains_ramp = any ramp in river.ramps { is_ahead(ramp, after) and not is_ahead(ramp, before) }
   regains_whirlpool = any i in passed_before { not passed_after.has(i) }
 
   is_in_river = before.stage is :frying(_) | :tumbling(_, _)
   (after.doughnut.down == before.doughnut.down or uses_ramp or uses_whirlpool)
+    and not keeps_ramp
     and not (is_in_river and (regains_ramp or regains_whirlpool))
 }
 
