@@ -165,17 +165,23 @@ fn Ring.lose(edit self, loss: Loss, position: Vector) -> (Happening, Vector) {
 
 fn Ring.float(edit self, river: River, take body: Body, shove: Vector) -> (Happening, Vector)? {
   body.bump(shove, tick)
-  for index, whirlpool in river.whirlpools {
-    if whirlpool.has(body.position) and not @whirlpools_passed.has(index) {
-      return @whirl(river, body, index)
-    }
+  whirlpool = @whirlpool_at(river, body.position)
+  if whirlpool is some(index) {
+    body.swirl(river, river.whirlpools[index].center, tick)
+    @seconds_whirled += tick
+  } else {
+    body.drift(river, tick)
+    @seconds_whirled = 0.0
   }
 
-  body.drift(river, tick)
   is_on_ramp = river.ramps.any(ramp => ramp.is_crossed(@furthest, body.place))
   @furthest = max(@furthest, body.place.along)
-  @seconds_whirled = 0.0
   if is_on_ramp { return @flip(body) }
+  if whirlpool is some(index) and @seconds_whirled >= whirl_seconds {
+    @whirlpools_passed.push(index)
+    return @flip(body)
+  }
+
   if river.drains.any(drain => drain.has(body.position)) { return @lose(:drained, body.position) }
   if body.place.along >= river.bed.length() {
     @stage = :boxed
@@ -186,20 +192,17 @@ fn Ring.float(edit self, river: River, take body: Body, shove: Vector) -> (Happe
   none
 }
 
-fn Ring.whirl(edit self, river: River, take body: Body, whirlpool: Int) -> (Happening, Vector)? {
-  body.swirl(river, river.whirlpools[whirlpool].center, tick)
-  @seconds_whirled += tick
-  if @seconds_whirled >= whirl_seconds {
-    @whirlpools_passed.push(whirlpool)
-    return @flip(body)
+fn Ring.whirlpool_at(self, river: River, position: Vector) -> Int? {
+  for index, whirlpool in river.whirlpools {
+    if whirlpool.has(position) and not @whirlpools_passed.has(index) { return index }
   }
 
-  @stage = :frying(body)
   none
 }
 
 fn Ring.flip(edit self, body: Body) -> (Happening, Vector) {
   @doughnut.flip()
+  @seconds_whirled = 0.0
   @stage = :tumbling(body, 0.0)
   (:flipped, body.position)
 }
