@@ -151,3 +151,12 @@ test "starting again just as the last ring lands doesn't open an empty box" {
   wait(2s)
   expect tab.count(css(".box")) == 0
 }
+
+test "after deciding not to start again, Space tosses" {
+  tab = open_game()
+  lose(tab, 1)
+  tab.click("Start again")
+  tab.click("Keep frying")
+  tab.press("space")
+  expect tab.count(css("dialog")) == 0 and tally(tab) == "10 1 0 1"
+}
