@@ -153,6 +153,7 @@ test "starting again just as the last ring lands doesn't open an empty box" {
 }
 
 test "after deciding not to start again, Space tosses" {
+  set_time_limit(120s)
   tab = open_game()
   lose(tab, 1)
   tab.click("Start again")

@@ -97,7 +97,7 @@ pub action start_again() {
       decline: "Keep frying",
       is_destructive: true,
     )
-    if not is_sure { return }
+    if not is_sure { return close_popup() }
   }
 
   switch_to(Game(@river))
