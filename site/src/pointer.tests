@@ -56,3 +56,12 @@ test "a press that a popup interrupts tosses nothing, and the next one works" {
   tab.tap(river())
   expect tally(tab) == "11 1 0 0"
 }
+
+test "a double click that throws out a dozen leaves the next one whole" {
+  set_time_limit(120s)
+  tab = open_game()
+  tab.click(river())
+  tab.click("Start again")
+  tab.double_click("Throw it out")
+  expect tally(tab) == "12 0 0 0"
+}
