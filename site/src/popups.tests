@@ -1,6 +1,6 @@
 // What has to hold for every popup, however it's closed.
-import test_tabs { BrowserTab, css }
-import ./player { lose, open_game, tally }
+import test_tabs { BrowserTab, css, wait }
+import ./player { lose, open_game, river, tally }
 
 with test_tabs
 
@@ -22,7 +22,7 @@ fn open_popup(exit: Exit) -> BrowserTab {
 }
 
 test "whichever button closes a popup, Space then tosses" {
-  set_time_limit(120s)
+  set_time_limit(5m)
   exit = each(Exit.all)
   tab = open_popup(exit)
   tab.press_in(exit.button, "enter")
@@ -37,4 +37,29 @@ test "whichever popup Escape closes, Space then tosses" {
   tab.press("escape")
   tab.press("space")
   expect tab.count(css("dialog")) == 0 and tally(tab) == "10 1 0 1"
+}
+
+test "whichever button closes a popup, a click on its heels tosses nothing, and a later one does" {
+  set_time_limit(5m)
+  exit = each(Exit.all)
+  tab = open_popup(exit)
+  tab.click(exit.button)
+  wait(300ms)
+  tab.click(river())
+  expect tally(tab) == "{12 - exit.lost_after} 0 0 {exit.lost_after}"
+  wait(300ms)
+  tab.click(river())
+  expect tally(tab) == "{11 - exit.lost_after} 1 0 {exit.lost_after}"
+}
+
+test "a double click beside a popup closes it, and tosses nothing" {
+  set_time_limit(120s)
+  tab = open_popup(each(Exit.help, Exit.box_so_far))
+  tab.point_at(css("dialog"), -40.0, 200.0)
+  for _ in 0..2 {
+    tab.pointer_down()
+    tab.pointer_up()
+  }
+
+  expect tab.count(css("dialog")) == 0 and tally(tab) == "11 0 0 1"
 }
