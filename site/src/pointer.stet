@@ -4,11 +4,13 @@ import ./play
 import ./rules/aim { Aim }
 import ./rules/vector { Vector }
 
+const double_click_time = 500ms
+
 // The id of the pointer that's down. Any other is ignored until it lifts.
 var held: Int? = none
 
 pub fn press(event: PointerEvent) {
-  if event.button != 0 or @held is not none { return }
+  if event.button != 0 or @held is not none or await_second_click.running { return }
   @held = event.id
   follow(event)
 }
@@ -27,6 +29,22 @@ pub fn release(event: PointerEvent) {
 }
 
 pub fn cancel() { @held = none }
+
+// A click that closes a popup may be half of a double click, whose other half falls on the river.
+task notice_presses_on_popups {
+  run while play.is_paused
+
+  loop {
+    await Window.wait_for(["pointerdown"])
+    await_second_click()
+  }
+}
+
+action await_second_click() {
+  restart if running
+
+  await sleep(double_click_time)
+}
 
 // A button that's let go in another window may never be reported.
 task cancel_on_leaving {
