@@ -116,3 +116,15 @@ test "Glaze Canyon shows only the first six seconds of a route" {
   expect color_at(tab, early.x, early.y).b == 255
   expect is_oil(color_at(tab, late.x, late.y))
 }
+
+test "the warning of a drain can be seen when the target is at the top of the picture" {
+  set_time_limit(120s)
+  tab = open_game()
+  tab.click(river_tab("Glaze Canyon"))
+  point_at(tab, 450.0, 32.0)
+  wait(400ms)
+
+  // This line runs through the middle of the word, whose letters are salmon pink.
+  colors = List.filled_by(10, x => color_at(tab, 443.0 + F64(x), 11.0))
+  expect colors.any(color => color.r > 230 and color.g < 150 and color.b > 100)
+}
