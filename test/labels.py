@@ -1,0 +1,52 @@
+#!/usr/bin/env python3
+"""Every word and figure that's drawn on the river's canvas is wholly inside it."""
+from support.chromium import open_game
+
+HELPERS = """
+const drawn = new Set(), cutOff = new Set()
+const fillText = CanvasRenderingContext2D.prototype.fillText
+CanvasRenderingContext2D.prototype.fillText = function (words, x, y) {
+  const ink = this.measureText(words), toPixels = this.getTransform()
+  const from = toPixels.transformPoint(
+    { x: x - ink.actualBoundingBoxLeft, y: y - ink.actualBoundingBoxAscent })
+  const to = toPixels.transformPoint(
+    { x: x + ink.actualBoundingBoxRight, y: y + ink.actualBoundingBoxDescent })
+  drawn.add(words)
+  if (!(from.x >= 0 && from.y >= 0 && to.x <= this.canvas.width && to.y <= this.canvas.height)) {
+    cutOff.add(words)
+  }
+  fillText.call(this, words, x, y)
+}
+
+// The pointer goes round the picture, 35 of the counter's 1200 units in from its edge.
+async function pointAlongEdges() {
+  const canvas = document.querySelector("#river"), box = canvas.getBoundingClientRect()
+  const inset = Math.max(box.width, box.height) * 35 / 1200
+  for (let step = 1; step < 8; step++) {
+    const x = box.left + box.width * step / 8, y = box.top + box.height * step / 8
+    const spots =
+      [[x, box.top + inset], [x, box.bottom - inset], [box.left + inset, y], [box.right - inset, y]]
+    for (const [clientX, clientY] of spots) {
+      canvas.dispatchEvent(new PointerEvent("pointermove", { clientX, clientY, bubbles: true }))
+      await new Promise(requestAnimationFrame)
+    }
+  }
+}
+"""
+
+with open_game(HELPERS) as tab:
+    for width, height in [(900, 600), (390, 800)]:
+        tab.resize(width, height)
+        for river in range(4):
+            tab.evaluate(f"document.querySelectorAll('[role=tab]')[{river}].click()")
+            tab.evaluate("pointAlongEdges()")
+
+    # This toss lands far beyond the picture.
+    tab.slide("Angle", -75)
+    tab.slide("Strength", 100)
+    tab.click(".toss")
+    tab.wait_for("drawn.has('Splat!')")
+
+    drawn, cut_off = tab.evaluate("[[...drawn], [...cutOff]]")
+    assert {"Drain!", "Whirlpool", "0"} <= set(drawn), drawn
+    assert not cut_off, f"These were cut off: {cut_off}"
