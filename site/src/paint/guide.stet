@@ -23,15 +23,18 @@ pub fn draw(pen: Pen, aim: Aim, forecast: Forecast) {
   radius = forecast.ring.doughnut.cut.radius
   hoop(pen, aim.landing(), radius, 6.0, "rgb(60 30 0 / 0.35)")
   hoop(pen, aim.landing(), radius, 3.0, if forecast.ring.splash is none { warning } else { "#fff" })
+  draw_outcome(pen, forecast)
 }
 
 fn draw_route(pen: Pen, forecast: Forecast) {
-  last = forecast.marks.last() else return
   for mark in forecast.marks {
     disc(pen, mark.position, 4.0, "rgb(60 30 0 / 0.35)")
     disc(pen, mark.position, 3.0, if mark.down == :first { "#fff" } else { "#d9366f" })
   }
+}
 
+fn draw_outcome(pen: Pen, forecast: Forecast) {
+  last = forecast.marks.last() else return
   doughnut = forecast.ring.doughnut
   match forecast.ring.stage {
     :lost(_, _) => caption(pen, "Drain!", forecast.marks[0].position, 16, warning, above: 36.0)

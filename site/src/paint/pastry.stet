@@ -3,7 +3,7 @@ import browser
 import math { tau }
 import ../rules/doughnut { Doughnut, Face, Percent }
 import ../rules/vector { Vector }
-import ./pen { Pen, Rectangle, disc, hoop, scatter, slab, stroke }
+import ./pen { Pen, Rectangle, bring_into_view, disc, hoop, scatter, slab, stroke }
 
 // Red, green and blue at every 50 of browning, from raw dough to charcoal.
 const crusts = [[250, 242, 220], [242, 208, 138], [208, 128, 44], [112, 56, 24], [34, 22, 18]]
@@ -64,7 +64,9 @@ fn trace_ring(pen: Pen, radius: F64, seed: Int) {
 // A label with the browning of both faces, since the one that's cooking can't be seen.
 pub fn draw_tag(pen: Pen, doughnut: Doughnut) {
   top = tag_top(pen, doughnut.cut.radius)
-  slab(pen, Rectangle(-36.0, top - 1.5, 72.0, 21.0), 7.0, "rgb(40 22 10 / 0.85)")
+  border = Rectangle(-36.0, top - 1.5, 72.0, 21.0)
+  bring_into_view(pen, border)
+  slab(pen, border, 7.0, "rgb(40 22 10 / 0.85)")
   pen.font = "bold 13px ui-rounded, system-ui, sans-serif"
   pen.text_align = :center
   pen.text_baseline = :middle

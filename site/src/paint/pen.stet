@@ -94,6 +94,17 @@ pub fn upright(pen: Pen, origin: Vector, draw: fn()) {
   })
 }
 
+// Moves an upright pen just far enough that no edge of the canvas cuts off this shape.
+pub fn bring_into_view(pen: Pen, shape: Rectangle) {
+  to_pixels = pen.get_transform()
+  (left, top) = (-to_pixels.e / to_pixels.a, -to_pixels.f / to_pixels.d)
+  right = left + F64(pen.canvas.width) / to_pixels.a
+  bottom = top + F64(pen.canvas.height) / to_pixels.d
+  x = max(min(shape.x, right - shape.width), left)
+  y = max(min(shape.y, bottom - shape.height), top)
+  pen.translate(x - shape.x, y - shape.y)
+}
+
 // Outlined words, `above` a point as the player sees it.
 pub fn caption(pen: Pen, words: Str, center: Vector, size: Int, color: Str, above: F64 = 0.0) {
   upright(pen, center, () => {
@@ -103,6 +114,9 @@ pub fn caption(pen: Pen, words: Str, center: Vector, size: Int, color: Str, abov
     pen.line_join = :round
     pen.line_width = 4
     pen.stroke_style = "rgb(40 22 10 / 0.85)"
+    width = pen.measure_text(words).width + pen.line_width
+    height = F64(size) + pen.line_width
+    bring_into_view(pen, Rectangle(-width / 2.0, -above - height / 2.0, width, height))
     pen.stroke_text(words, 0, -above)
     pen.fill_style = color
     pen.fill_text(words, 0, -above)
