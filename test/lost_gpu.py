@@ -48,3 +48,8 @@ def check_repainting(tab, canvas_count):
 
 with open_game(HELPERS, FLAGS) as tab:
     check_repainting(tab, 1)
+
+# Nothing moves while the box is open, so the next frame doesn't mend any of these by chance.
+with open_game(HELPERS, FLAGS) as tab:
+    tab.click('[aria-label="Open the box"]')
+    check_repainting(tab, 1 + 24)
