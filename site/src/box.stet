@@ -95,7 +95,8 @@ view Portion(ring: Ring, number: Int) {
   </li>
 }
 
-// The game stands still while the box is open, so each picture is painted just once.
+// The game stands still while the box is open, so a picture is painted again only if the browser
+// wipes it.
 view FacePicture(doughnut: Doughnut, face: Face, number: Int) {
   fn paint(canvas: HTMLCanvasElement) {
     pen = canvas.get_context("2d") else return
@@ -103,11 +104,16 @@ view FacePicture(doughnut: Doughnut, face: Face, number: Int) {
     pastry.draw_face(pen, 3.7 * doughnut.cut.radius, doughnut.percent(face), 2 * number + Int(face))
   }
 
+  fn keep_painted(canvas: HTMLCanvasElement) {
+    paint(canvas)
+    canvas.on_contextrestored(_ => paint(canvas))
+  }
+
   <canvas
     width={face_pixels}
     height={face_pixels}
     role="img"
     aria-label="Number {number}, {face.name} face"
-    on.mount={paint(element)}
+    on.mount={keep_painted(element)}
   ></canvas>
 }

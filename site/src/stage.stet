@@ -39,7 +39,8 @@ fn animate(canvas: HTMLCanvasElement) {
   loop {
     _ = await Window.next_frame()
     size = (in_pixels(canvas.client_width), in_pixels(canvas.client_height))
-    if (size, play.course) != painted {
+    is_intact = camera.is_fitted(pen) and camera.is_fitted(backdrop)
+    if (size, play.course) != painted or not is_intact {
       for layer in [pen, backdrop] { camera.fit(layer, size.0, size.1) }
       scenery.draw(backdrop, play.river)
       surface = Surface(play.river)
