@@ -38,3 +38,12 @@ with open_game(HELPERS) as tab:
     tab.click("[aria-label=Mute]")
     tab.evaluate("listen(0.5)")
     assert not tab.evaluate("listen(0.5)"), "A sound went on after Mute."
+
+    # The setting is saved, so it has to hold from the very first sound after a reload.
+    tab.call("Page.navigate", url=tab.evaluate("location.href"))
+    tab.wait_for("ear === undefined && document.querySelector('.toss') !== null")
+    tab.click(".toss")
+    assert not tab.evaluate("listen(1.5)"), "A sound began while the game was muted."
+    tab.click("[aria-label=Unmute]")
+    tab.click(".toss")
+    tab.wait_for("isAudible()")

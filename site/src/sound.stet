@@ -7,20 +7,31 @@ import ./rules/ring { Happening }
 
 live muting = storage.slot("muted", false)
 pub live is_muted = @muting.value
+live output_level = if @is_muted { 0.0 } else { 1.0 }
 
-data Speaker { context: AudioContext, crackle: AudioBuffer }
+// Every sound goes through `output`, so that muting also cuts off those that have begun.
+data Speaker { context: AudioContext, output: GainNode, crackle: AudioBuffer }
 
 // A browser allows sound only after a click or a key press, so this is made for the first toss.
 var speaker: Speaker? = none
 
 pub fn toggle() { @muting.set(not @is_muted) }
 
-pub fn whoosh() {
-  if @speaker is none and window.supports("AudioContext") {
-    context = AudioContext()
-    @speaker = Speaker { context, crackle: record_crackle() }
-  }
+fn plug_in() {
+  context = AudioContext()
+  output = GainNode(context, gain: @output_level)
+  output.connect(context.destination)
+  @speaker = Speaker { context, output, crackle: record_crackle() }
+}
 
+task follow_muting {
+  restart on @output_level
+
+  if @speaker is some(speaker) { speaker.output.gain.value = @output_level }
+}
+
+pub fn whoosh() {
+  if @speaker is none and window.supports("AudioContext") { plug_in() }
   tone(180.0, 520.0, 0.18)
 }
 
@@ -55,33 +66,31 @@ fn record_crackle() -> AudioBuffer {
 }
 
 fn sizzle() {
-  Speaker { context, crackle } = @speaker else return
-  if @is_muted { return }
+  Speaker { context, output, crackle } = @speaker else return
   noise = AudioBufferSourceNode(context, buffer: crackle, loop_value: true)
   treble = BiquadFilterNode(context, type: :highpass, frequency: 2500)
   noise.connect(treble)
-  fade_out(context, treble, context.current_time, 5.0)
+  fade_out(output, treble, context.current_time, 5.0)
   noise.start()
   noise.stop(context.current_time + 5.0)
 }
 
 // A note that slides from one pitch to another.
 fn tone(from: F64, to: F64, seconds: F64, delay: F64 = 0.0) {
-  context = @speaker?.context else return
-  if @is_muted { return }
+  Speaker { context, output, .. } = @speaker else return
   start = context.current_time + delay
   note = OscillatorNode(context, type: :triangle)
   note.frequency.set_value_at_time(from, start)
   note.frequency.exponential_ramp_to_value_at_time(to, start + seconds)
-  fade_out(context, note, start, seconds)
+  fade_out(output, note, start, seconds)
   note.start(start)
   note.stop(start + seconds)
 }
 
-fn fade_out(context: AudioContext, source: AudioNode, start: F64, seconds: F64) {
-  volume = GainNode(context)
+fn fade_out(output: AudioNode, source: AudioNode, start: F64, seconds: F64) {
+  volume = GainNode(output.context)
   volume.gain.set_value_at_time(0.18, start)
   volume.gain.exponential_ramp_to_value_at_time(0.001, start + seconds)
   source.connect(volume)
-  volume.connect(context.destination)
+  volume.connect(output)
 }
