@@ -5,7 +5,8 @@ import ./doughnut { Cut, Doughnut, Face }
 import ./grade { Grade, Points, points_for }
 import ./record { Record, Score }
 import ./ring {
-  Crowding, Event, Ring, Stage, ages_fairly, flips_fairly, news, tick, ticks_per_second,
+  Crowding, Event, Ring, Stage, ages_fairly, browns_fairly, flips_fairly, news, tick,
+  ticks_per_second,
 }
 import ./river { River }
 
@@ -119,6 +120,13 @@ pub fn Game.toss(edit self, aim: Aim) -> Bool {
 pub fn Game.advance(edit self) -> List<Event> {
   claim every i in 0..dozen { ages_fairly(old @rings[i], @rings[i]) }
   claim every i in 0..dozen { flips_fairly(@river, old @rings[i], @rings[i]) }
+  spec drifted = after_tick(old @chills, old @river)
+  claim every i in 0..dozen {
+    if old @rings[i].stage is :frying(body) {
+      browns_fairly(@river, cooling(drifted, i, body.position), old @rings[i], @rings[i])
+    }
+  }
+
   claim identical(@river, old @river)
   spec has_begun = any ring in old @rings { ring.stage is not :waiting }
   claim @ticks == old @ticks + (if has_begun and not old @is_over() { 1 } else { 0 })
@@ -139,13 +147,16 @@ pub fn Game.advance(edit self) -> List<Event> {
   }
 
   if @is_under_way() { @ticks += 1 }
-  for edit chill in @chills { chill.advance(@river, tick) }
-  @chills.retain(chill => chill.strength() > 0.0)
+  @chills = after_tick(@chills, @river)
 
   // Every bump is worked out before anything moves, so that both rings feel it alike.
   crowdings = List.filled_by(dozen, index => @crowding(index))
   var events = List<Event>()
   for index in 0..dozen {
+    invariant every i in 0..index {
+      browns_fairly(@river, crowdings[i].cooling, old @rings[i], @rings[i])
+    }
+
     if @rings[index].advance(@river, crowdings[index]) is some((happening, position)) {
       events.push(Event { index, happening, position })
       if happening == :splashed { @chills.push(Chill(index, @river, position)) }
@@ -155,7 +166,17 @@ pub fn Game.advance(edit self) -> List<Event> {
   events
 }
 
+fn after_tick(take chills: List<Chill>, river: River) -> List<Chill> {
+  for edit chill in chills { chill.advance(river, tick) }
+  chills.retain(chill => chill.strength() > 0.0)
+  chills
+}
+
 fn Game.crowding(self, index: Int) -> Crowding {
+  claim if @rings[index].stage is :frying(body) {
+    identical(result.cooling, cooling(@chills, index, body.position))
+  }
+
   :frying(body) = @rings[index].stage else return Crowding {}
   var crowding = Crowding { cooling: cooling(@chills, index, body.position) }
   for other, ring in @rings {

@@ -76,6 +76,14 @@ pub spec fn ages_fairly(before: Ring, after: Ring) -> Bool {
     and may_follow(before.stage, after.stage)
 }
 
+// Whichever face is down, it browns for one tick, by the heat of the oil there less the cooling.
+pub spec fn browns_fairly(river: River, cooling: F64, before: Ring, after: Ring) -> Bool {
+  :frying(body) = before.stage else return true
+  was = before.doughnut
+  gain = was.cut.browning_in(tick, river.heat_at(body.position) - cooling)
+  after.doughnut.browning(was.down) == min(was.browning(was.down) + gain, charred)
+}
+
 spec fn is_ahead(ramp: Ramp, ring: Ring) -> Bool { ring.furthest < ramp.along }
 
 spec fn has_reached(ramp: Ramp, ring: Ring) -> Bool {
@@ -126,13 +134,7 @@ pub fn Ring.advance(
   claim ages_fairly(old self, self)
   claim flips_fairly(river, old self, self)
   claim result?.0 == news(old @stage, @stage)
-
-  // Whichever face is down, it browns by the heat of the oil there, less the cooling.
-  spec was = old @doughnut
-  claim if old @stage is :frying(body) {
-    gain = was.cut.browning_in(tick, river.heat_at(body.position) - crowding.cooling)
-    @doughnut.browning(was.down) == min(was.browning(was.down) + gain, charred)
-  }
+  claim browns_fairly(river, crowding.cooling, old self, self)
 
   match @stage {
     :flying(aim, seconds) if seconds >= aim.flight_seconds() => return @land(river, aim)
