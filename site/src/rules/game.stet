@@ -5,7 +5,7 @@ import ./doughnut { Cut, Doughnut, Face }
 import ./grade { Grade, Points, points_for }
 import ./record { Record, Score }
 import ./ring {
-  Crowding, Event, Ring, Stage, ages_fairly, browns_fairly, flips_fairly, news, tick,
+  Crowding, Event, Ring, Stage, ages_fairly, browns_fairly, flips_fairly, is_at, news, tick,
   ticks_per_second,
 }
 import ./river { River }
@@ -144,6 +144,7 @@ pub fn Game.advance(edit self) -> List<Event> {
   claim every event in result {
     0 <= event.index < dozen
       and news((old @rings)[event.index].stage, @rings[event.index].stage) == event.happening
+      and is_at(@rings[event.index].stage, event.position)
   }
 
   if @is_under_way() { @ticks += 1 }

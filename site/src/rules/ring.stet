@@ -125,6 +125,16 @@ pub spec fn news(before: Stage, after: Stage) -> Happening? {
   }
 }
 
+// A ring in the box has no position of its own, so any will do.
+pub spec fn is_at(stage: Stage, position: Vector) -> Bool {
+  match stage {
+    :frying(body) | :tumbling(body, _) => identical(body.position, position)
+    :lost(_, spot) => identical(spot, position)
+    :boxed => true
+    :waiting | :flying(_, _) => false
+  }
+}
+
 // Returns what happened in this tick, and where.
 pub fn Ring.advance(
   edit self,
@@ -134,6 +144,7 @@ pub fn Ring.advance(
   claim ages_fairly(old self, self)
   claim flips_fairly(river, old self, self)
   claim result?.0 == news(old @stage, @stage)
+  claim if result is some((_, position)) { is_at(@stage, position) }
   claim browns_fairly(river, crowding.cooling, old self, self)
 
   match @stage {
