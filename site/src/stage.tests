@@ -128,3 +128,25 @@ test "the warning of a drain can be seen when the target is at the top of the pi
   colors = List.filled_by(10, x => color_at(tab, 443.0 + F64(x), 11.0))
   expect colors.any(color => color.r > 230 and color.g < 150 and color.b > 100)
 }
+
+test "a tumbling ring shows its raw face until it's on edge, and then its golden one" {
+  set_time_limit(120s)
+  var game = Game(Course.butter_bend.river())
+  expect game.toss(Aim(-17.0, 38.0))
+  pass_time(edit game, 7)
+  tab = open_game()
+  toss(tab, -17.0, 38.0)
+  point_at(tab, 300.0, 340.0)
+  wait(5800ms)
+
+  // It's flipped just after 7 seconds, and the page draws a frame every 24 ticks.
+  for is_raw in [true, false] {
+    for _ in 0..24 { _ = game.advance() }
+    wait(200ms)
+    :tumbling(body, seconds) = game.rings[0].stage else panic("the ring isn't tumbling")
+    height = 38.0 * 4.0 * (seconds / 0.5) * (1.0 - seconds / 0.5)
+    axle = game.river.bed.station_at(body.place.along).heading.turned_right()
+    crown = body.position - axle * 10.0
+    expect is_dough(color_at(tab, crown.x, crown.y - 0.6 * height)) == is_raw
+  }
+}
