@@ -12,7 +12,7 @@ pub data Place { along: F64, across: F64 }
 // A cross section of the river.
 pub data Station { center: Vector, heading: Vector, half_width: F64 }
 
-pub type Bed { pub readonly stations: List<Station> }
+pub type Bed { pub readonly stations: List<Station> } where stations.size >= 2
 
 // The river runs from the first circle to the last, and cuts the corners that the others make.
 pub fn Bed.new(outline: [Circle]) -> Bed {

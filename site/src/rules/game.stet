@@ -10,6 +10,8 @@ import ./ring {
 }
 import ./river { River }
 
+must only panic explicitly
+
 pub const dozen = 12
 
 // The order in which the dough comes off the tray.
@@ -174,6 +176,8 @@ fn after_tick(take chills: List<Chill>, river: River) -> List<Chill> {
 }
 
 fn Game.crowding(self, index: Int) -> Crowding {
+  require 0 <= index < dozen
+
   claim if @rings[index].stage is :frying(body) {
     identical(result.cooling, cooling(@chills, index, body.position))
   }
