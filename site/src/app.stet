@@ -12,7 +12,7 @@ import ./rivers { RiverTabs }
 import ./sound
 import ./stage { Stage }
 
-// Nothing else can write over a record.
+// Nothing else writes to storage. That each of these keeps to its own key is only tested.
 claim never uses Storage.set except [records.submit, sound.toggle]
 
 view Page() {

@@ -72,3 +72,13 @@ test "two tabs that finish together keep each other's records" {
       == ["Butter Bend ☆☆☆ 0", "Cruller Creek ☆☆☆ 0", "Fritter Falls ☆☆☆"]
   }
 }
+
+test "muting leaves the records alone, and a finished box leaves the game muted" {
+  set_time_limit(120s)
+  tab = open_game()
+  tab.store(:local, "records", earlier)
+  tab.click("Mute")
+  expect tab.stored(:local, "records") == earlier
+  lose(tab, 12)
+  expect tab.stored(:local, "records") != earlier and tab.stored(:local, "muted") == "true"
+}
