@@ -170,6 +170,8 @@ pub fn Game.advance(edit self) -> List<Event> {
 }
 
 fn after_tick(take chills: List<Chill>, river: River) -> List<Chill> {
+  claim never panics
+
   for edit chill in chills { chill.advance(river, tick) }
   chills.retain(chill => chill.strength() > 0.0)
   chills
@@ -178,6 +180,7 @@ fn after_tick(take chills: List<Chill>, river: River) -> List<Chill> {
 fn Game.crowding(self, index: Int) -> Crowding {
   require 0 <= index < dozen
 
+  claim never panics
   claim if @rings[index].stage is :frying(body) {
     identical(result.cooling, cooling(@chills, index, body.position))
   }

@@ -141,6 +141,7 @@ pub fn Ring.advance(
   river: River,
   crowding: Crowding = Crowding {},
 ) -> (Happening, Vector)? {
+  claim never panics
   claim ages_fairly(old self, self)
   claim flips_fairly(river, old self, self)
   claim result?.0 == news(old @stage, @stage)
