@@ -106,3 +106,13 @@ test "the tray has six classics, three minis and three jumbos, and names each be
   expect named == game.rings.map(ring => ring.doughnut.cut)
   expect [Cut.classic, :mini, :jumbo].map(cut => named.count(other => other == cut)) == [6, 3, 3]
 }
+
+test "on a slow river, a ring can't be knocked back past the source" {
+  var game = Game(River { ..ramp_river(), speed: 20.0 })
+  expect game.toss(Aim(0.0, 0.5))
+  while not game.toss(Aim(0.0, 2.0)) { _ = game.advance() }
+  for _ in 0..2 * ticks_per_second {
+    _ = game.advance()
+    expect game.rings[0].stage is :frying(body) and body.position.x > 199.99
+  }
+}
