@@ -45,3 +45,12 @@ test "a whirlpool carries a body clockwise, and inward" {
   body.swirl(straight_river(), Vector(600.0, 340.0), 0.01)
   expect body.position.distance(Vector(560.48, 338.0)) < 0.001
 }
+
+test "however a body near the source is pushed, it stays in the oil" (x: u8, push: (i8, i8)) {
+  var body = afloat(200.0 + F64(x), 340.0, Vector(F64(push.0), F64(push.1)) * 5.0)
+  river = straight_river()
+  for _ in 0..100 {
+    body.drift(river, 0.01)
+    expect body.position.x > 199.99 and (body.position.y - 340.0).abs() < 50.01
+  }
+}
