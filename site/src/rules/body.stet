@@ -26,7 +26,14 @@ fn Body.move(edit self, river: River, current: Vector, seconds: F64) {
   @position += (current + @push) * seconds
   @push = @push * (1.0 - drag * seconds)
   @place = river.bed.locate_near(@position, @place.along)
+  @keep_below_source(river)
   @keep_off_banks(river)
+}
+
+fn Body.keep_below_source(edit self, river: River) {
+  if @place.along >= 0.0 { return }
+  @place.along = 0.0
+  @position = river.bed.point_at(0.0, @place.across)
 }
 
 fn Body.keep_off_banks(edit self, river: River) {
