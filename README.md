@@ -5,18 +5,25 @@ A bakery's fryer has grown into a river. Lob a dozen rings of raw dough into it,
     stet run --watch    # serves it at http://127.0.0.1:8080, and needs Node 22.15 or later
     stet prove          # proves the claims
     stet test           # runs the tests, of which the page's need Chromium
+    stet test --scripts # also runs those in test/, which need Python 3.10 and Chromium
     stet release        # writes the site to site/dist
+
+## Questions for the owner
+
+- **Should a dozen survive a reload?** One that's under way is lost without a warning, as is a finished box's picture. Only the records are saved. The page could save each river's game, or ask before it's left.
+- **Should a finished box always be shown?** It opens by itself just over a second after the last ring. Opening the help or changing river in that time leaves it for the "Open the box" button, and "Start again" discards it unseen. Its record is kept either way. It could wait its turn instead.
+- **Is a ring in the air floating?** The brief has no count for it, so it's counted as that. It could count as waiting until it lands.
 
 ## How to play
 
-You choose only an angle and a strength. Point at the oil and click, or drag a finger and let go. The two sliders do the same, and so do the arrow keys with Space. F is fast forward, and ? is help. To call off a toss, let go outside the picture or press Escape.
+You choose only an angle and a strength. Point at the oil and click, or drag a finger and let go. The two sliders do the same, and so do the arrow keys with Space. F is fast forward, and ? is help. To call off a toss, let go outside the picture or press Escape. For half a second after a click closes a popup, a click on the river tosses nothing, so a double click can't waste a ring.
 
 - Each face browns from 0 to 200, and 100 is golden. A face within 5 of that is worth 100 points, and loses 2 for each step beyond. A box earns its stars at 500, 800 and 1050.
 - Pale channels are fast, red pools are hot and slow, and a drain or the counter loses the ring. Minis brown sooner than classics and jumbos later, so each wants its own route.
 - The dotted line shows where a ring would go if it were alone. It isn't alone: rings bump each other, and cold dough leaves a blue patch that slows the others' browning.
 - There are four rivers, and each shows less of the route than the one before.
 
-The river stands still while a popup is open, the tab is hidden or you're on another river. The browser keeps each river's best box, with time breaking a tie. A dozen that's under way doesn't survive a reload.
+The river stands still while a popup is open, the tab is hidden or you're on another river. The browser keeps each river's best box, with time breaking a tie.
 
 ## The rules
 
@@ -25,30 +32,31 @@ These are **proved**, for any river and any tosses:
 - **Only the face in the oil browns.** The face that's up doesn't, and neither does a ring that's waiting, in the air, boxed or lost. Dough that hasn't met the oil is raw. Whichever face is down browns by the same formula, from the oil's heat less the cooling. That formula, and working out the heat and the cooling, are only tested.
 - **Browning never reverses.**
 - **Each doughnut is graded by its worse face,** which is the one further from 100, in the whole numbers that the player sees. It's called golden just when both faces are from 88 to 112. A face below that is pale, or raw at 45 or less, and one above it is dark, or burnt at 155 or more. One raw or burnt face makes it worth nothing. Points and stars are as "How to play" says. The score is the sum of the boxed doughnuts' grades, and never falls.
-- **The numbers waiting, floating, boxed and lost add up to twelve.** The brief has no count for a ring in the air, so it's counted as floating.
+- **The numbers waiting, floating, boxed and lost add up to twelve.**
 - **Rings go one at a time,** in the tray's order: none is ever off the tray until all before it have landed. A toss is accepted just when one is waiting and the last has landed, and it changes only that ring.
 - A ring leaves the tray only by a toss, keeps its aim in flight, and then lands in the oil or is lost. Only from the oil can it tumble, go down a drain or be boxed, and a tumble can end only in the oil. It never changes its cut, and once it's boxed or lost it never changes at all.
-- A ring turns over just when it starts a tumble. Each time uses up one of the river's ramps or whirlpools, and being bumped backward never gives one back. That the ring was really on that ramp or in that whirlpool is only tested.
-- The game reports each splash, flip, boxing and loss to the page, and makes none up. Its clock runs from the first toss until the last ring is done.
+- A ring turns over just when it starts a tumble. Each time uses up a ramp that it has just reached, in that ramp's lane, or a whirlpool that it's in, and being bumped backward never gives one back. Working out how far along it is and in which lane, and how long a whirlpool holds it, are only tested.
+- The game reports each splash, flip, boxing and loss to the page, and makes none up. A splash, a flip or a loss is reported where the ring is. The game's clock runs from the first toss until the last ring is done.
 - Only a finished box makes a record, which has that box's score and time. Of a record and a new box, the one that's kept has the higher score, or in a tie the shorter time, and other rivers' records are left alone. That the page hands in the right game for the right river, and that the browser saves it, is only tested.
 
-The proofs stop at the rules and the table of records, and say nothing of what's drawn. They cover the calls that return, so they don't rule out a panic, and they don't say that a ring ever gets anywhere.
+The proofs stop at the rules and the table of records, and say nothing of what's drawn. A toss, a tick and the scoring can't panic, short of the clock overflowing, but laying out a river isn't covered. The proofs don't say that a ring ever gets anywhere, or that a ramp ever flips one. They take a ring that's frying to be in the oil, and that it stays between the banks is only tested.
 
-The compiler checks that only handing in a box and muting write to the browser's storage. A saved score is checked at run time, as it's read, to be from 0 to 1200.
+The compiler checks that only handing in a box and muting write to the browser's storage. That neither touches what the other saved is only tested. A saved score is checked at run time, as it's read, to be from 0 to 1200.
 
 These are **only tested**:
 
 - That dough splashes just when it lands between the banks. Every toss that there is, on all four rivers, is compared with the river's outline.
-- That the face in the oil does brown, and how fast. The currents, ramps, whirlpools, drains, bumps and cooling. All have examples, and a referee with its own figures checks the browning, cooling, bumps, ramps and drains on every tick of random, crowded dozens.
+- That the face in the oil does brown, and how fast. The currents, ramps, whirlpools, drains, bumps and cooling. All have examples, and a referee with its own figures checks the browning, cooling, bumps, ramps, whirlpools and drains on every tick of random, crowded dozens, on the four rivers and on made-up ones.
 - That every dozen finishes with no ring stuck or over the bank, and that each river can give three stars.
 - That a lone ring ends as its forecast says, and that each river shows less of it.
 - The page: its controls, its pauses, the figures and colors that it shows, and saving the records, even from two tabs.
+- That no word on the river is cut off, that the pictures come back if the browser loses its GPU, and that Mute silences everything. A page test can't see these, so the scripts in test/ drive the built site.
 
-The tests run the code for the sound, the sprays and a tumble's animation, but nothing checks how they sound or look.
+The tests run the code for the sounds and the sprays, but nothing checks what they sound or look like.
 
 ## The code
 
-- site/src/rules has the game, with no vars or views. Start at game.stet, and then ring.stet, whose `ages_fairly` and `flips_fairly` say what time may do to a ring. referee.tests repeats the rules' figures on purpose, so a change to one goes in both.
+- site/src/rules has the game, with no vars or views. Start at game.stet, and then ring.stet, whose `ages_fairly`, `browns_fairly` and `flips_fairly` say what time may do to a ring. referee.tests repeats the rules' figures on purpose, so a change to one goes in both.
 - site/src/paint draws on the canvas.
 - The rest of site/src is the page. play.stet holds the game and its clock, and app.stet lays out the views.
 
