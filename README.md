@@ -35,7 +35,7 @@ These are **proved**, for any river and any tosses:
 - **The numbers waiting, floating, boxed and lost add up to twelve.**
 - **Rings go one at a time,** in the tray's order: none is ever off the tray until all before it have landed. A toss is accepted just when one is waiting and the last has landed, and it changes only that ring.
 - A ring leaves the tray only by a toss, keeps its aim in flight, and then lands in the oil or is lost. Only from the oil can it tumble, go down a drain or be boxed, and a tumble can end only in the oil. It never changes its cut, and once it's boxed or lost it never changes at all.
-- A ring turns over just when it starts a tumble. Each time uses up a ramp that it has just reached, in that ramp's lane, or a whirlpool that it's in, and being bumped backward never gives one back. Working out how far along it is and in which lane, and how long a whirlpool holds it, are only tested.
+- A ring turns over just when it starts a tumble. Each time uses up a ramp that it has just reached, in that ramp's lane, or a whirlpool that it's in, and being bumped backward never gives one back. Working out how far along it is and in which lane or whirlpool, and how long a whirlpool holds it, are only tested.
 - The game reports each splash, flip, boxing and loss to the page, and makes none up. A splash, a flip or a loss is reported where the ring is. The game's clock runs from the first toss until the last ring is done.
 - Only a finished box makes a record, which has that box's score and time. Of a record and a new box, the one that's kept has the higher score, or in a tie the shorter time, and other rivers' records are left alone. That the page hands in the right game for the right river, and that the browser saves it, is only tested.
 

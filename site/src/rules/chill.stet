@@ -16,6 +16,8 @@ const drift = 0.6
 pub data Chill { source: Int, place: Place, patch: Circle, age: F64 = 0.0 }
 
 pub fn Chill.new(source: Int, river: River, center: Vector) -> Chill {
+  claim never panics
+
   Chill { source, place: river.bed.locate(center), patch: Circle { center, radius: first_radius } }
 }
 

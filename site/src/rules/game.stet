@@ -96,6 +96,7 @@ pub fn Game.seconds(self) -> Int { @ticks / ticks_per_second }
 
 // Returns false if the tray is empty, or the last ring is still in the air.
 pub fn Game.toss(edit self, aim: Aim) -> Bool {
+  claim never panics
   spec has_dough = any ring in old @rings { ring.stage is :waiting }
   spec is_air_clear = every ring in old @rings { ring.stage is not :flying(_, _) }
   claim result == (has_dough and is_air_clear)
@@ -201,6 +202,7 @@ fn points(ring: Ring) -> Points {
 }
 
 pub fn Game.score(self) -> Score {
+  claim never panics
   claim result
     == @rings.sum(ring => if ring.stage is :boxed { worse_points(ring.doughnut) } else { 0 })
 
