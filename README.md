@@ -10,9 +10,8 @@ A bakery's fryer has grown into a river. Lob a dozen rings of raw dough into it,
 
 ## Questions for the owner
 
-- **Should a dozen survive a reload?** One that's under way is lost without a warning, as is a finished box's picture. Only the records are saved. The page could save each river's game, or ask before it's left.
-- **Should a finished box always be shown?** It opens by itself just over a second after the last ring. Opening the help or changing river in that time leaves it for the "Open the box" button, and "Start again" discards it unseen. Its record is kept either way. It could wait its turn instead.
-- **Is a ring in the air floating?** The brief has no count for it, so it's counted as that. It could count as waiting until it lands.
+- **Should the rush follow the player from river to river?** Each river keeps its own game, so a river's tab shows its plain dozen until the rush is chosen there. Only the "On to…" button in a finished box carries the way of playing along.
+- **What becomes of a customer who's still waiting when the rush ends?** The clock stops then, so they'd wait for ever. They're shown as gone, and keep what they have.
 
 ## How to play
 
@@ -23,7 +22,22 @@ You choose only an angle and a strength. Point at the oil and click, or drag a f
 - The dotted line shows where a ring would go if it were alone. It isn't alone: rings bump each other, and cold dough leaves a blue patch that slows the others' browning.
 - There are four rivers, and each shows less of the route than the one before.
 
-The river stands still while a popup is open, the tab is hidden or you're on another river. The browser keeps each river's best box, with time breaking a tie.
+The river stands still while a popup is open, the tab is hidden or you're on another river. The browser keeps each river's best box, with time breaking a tie. A dozen doesn't survive a reload, and a ring in the air counts as floating.
+
+### The morning rush
+
+The page opens on the plain dozen. "Morning rush", at the top, fries the same tray for six customers.
+
+- Each wants two doughnuts, of any cut, in one shade: Blond (75), Golden (100) or Toasty (125). Two want each shade, and the 90 arrangements, in alphabetical order, are rushes 1 to 90.
+- Orders 1 to 6 are due at 25, 30, 35, 40, 45 and 50 seconds on the game's clock. An order is open until it's full or the clock has passed its deadline. The seconds left are rounded up, and a customer frets for the last five.
+- As it's boxed, a doughnut is graded for each open order by the face that's further from that shade: 100 points within 5, and 2 fewer for each step beyond. Customers refuse less than 70. It goes to the order that gives most, or in a tie the one due first. Doughnuts boxed together are served in tray order.
+- One that nobody takes is spare, which counts as boxed and earns nothing. An order that expires half filled keeps its doughnut and its points. The stars are the plain dozen's, and a rush ends when all twelve are boxed or lost.
+- The baker says who took each doughnut, or why it's spare. When several arrive together, each remark gets a second.
+- Entering the rush draws a number, "New orders" draws a different one, and "Start again" repeats it. A typed number counts on Enter or on leaving the field, and anything but a whole number from 1 to 90 is refused. Changing the number or the way of playing asks first if a dozen is under way.
+- Each river keeps its own game. "On to…" leaves a dozen that's under way there, or a rush that's been chosen, and otherwise starts the kind of game that was just finished.
+- Each river keeps its best finished rush, with its number, apart from its plain record, and its tab shows both. Time, in whole seconds, breaks a tie.
+
+The river, the orders, the advice, the Toss button and the tally fit without scrolling at 1280x800, 390x800 and 800x380.
 
 ## The rules
 
