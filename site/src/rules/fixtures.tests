@@ -1,4 +1,5 @@
 import ./bed { Bed }
+import ./doughnut { Doughnut }
 import ./game { Game }
 import ./ring { ticks_per_second }
 import ./river { Lane, Ramp, River }
@@ -17,4 +18,13 @@ pub fn ramp_river() -> River {
 
 pub fn pass_time(edit game: Game, seconds: Int) {
   for _ in 0..seconds * ticks_per_second { _ = game.advance() }
+}
+
+// A doughnut whose faces have these percents. A jumbo takes 0.08 seconds for each.
+pub fn browned(first: Int, second: Int) -> Doughnut {
+  var jumbo = Doughnut(:jumbo)
+  jumbo.fry(0.08 * F64(first), 180.0)
+  jumbo.flip()
+  jumbo.fry(0.08 * F64(second), 180.0)
+  jumbo
 }

@@ -1,11 +1,6 @@
-// A jumbo takes 0.08 seconds for each percent.
-fn graded(first: Int, second: Int) -> Grade {
-  var jumbo = Doughnut(:jumbo)
-  jumbo.fry(0.08 * F64(first), 180.0)
-  jumbo.flip()
-  jumbo.fry(0.08 * F64(second), 180.0)
-  Grade(jumbo)
-}
+import ./fixtures { browned }
+
+fn graded(first: Int, second: Int) -> Grade { Grade(browned(first, second)) }
 
 test "the worse face decides, whichever it is and whichever way it's wrong" {
   expect graded(100, 70) == Grade { face: :second, points: 50, verdict: :pale }
