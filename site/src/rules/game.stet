@@ -3,12 +3,14 @@ import ./aim { Aim }
 import ./chill { Chill, cooling }
 import ./doughnut { Cut, Doughnut, Face }
 import ./grade { Grade, Points, points_for }
+import ./order { RushNumber }
 import ./record { Record, Score }
 import ./ring {
   Crowding, Event, Ring, Stage, ages_fairly, browns_fairly, flips_fairly, is_at, news, tick,
   ticks_per_second,
 }
 import ./river { River }
+import ./rush { Rush, serves_fairly }
 
 must only panic explicitly
 
@@ -25,8 +27,10 @@ pub type Game {
   pub readonly river: River,
   pub readonly rings: List<Ring>,
   pub readonly chills: List<Chill> = [],
+  // A plain dozen has none.
+  pub readonly rush: Rush? = none,
   // The clock runs from the first toss until the last ring is done.
-  ticks: Int = 0,
+  pub readonly ticks: Int = 0,
 }
   claim @rings.size == 12
   // Rings go one at a time, and in order: none leaves the tray until all before it have landed.
@@ -41,14 +45,28 @@ pub type Game {
       ring.doughnut.down == :first and every face: Face { ring.doughnut.browning(face) == 0 }
     }
   }
+  // In a rush, the boxed rings and no others are with an order or spare. One that's with an order
+  // has that order's points for it, which are enough not to be refused.
+  claim if @rush is some(rush) {
+    every i in 0..dozen { (rush.fates[i] is not none) == (@rings[i].stage is :boxed) }
+  }
+  claim if @rush is some(rush) {
+    every i in 0..dozen {
+      if rush.fates[i] is some(:served(order, points)) {
+        points == rush.offer(order, @rings[i].doughnut) and points >= 70
+      }
+    }
+  }
 
 pub data Tally { waiting: Int, floating: Int, boxed: Int, lost: Int }
 
-pub fn Game.new(river: River) -> Game {
+pub fn Game.new(river: River, rush_number: RushNumber? = none) -> Game {
   claim every ring in result.rings { ring.stage is :waiting }
   claim result.ticks == 0 and result.chills.is_empty() and identical(result.river, river)
+  claim result.rush?.number == rush_number
 
-  Game { river, rings: cuts.map(cut => Ring { doughnut: Doughnut(cut) }) }
+  rush = rush_number.map(number => Rush(number))
+  Game { river, rush, rings: cuts.map(cut => Ring { doughnut: Doughnut(cut) }) }
 }
 
 // A ring that's in the air counts as floating.
@@ -102,6 +120,7 @@ pub fn Game.toss(edit self, aim: Aim) -> Bool {
   claim result == (has_dough and is_air_clear)
   claim if not result { identical(self, old self) }
   claim identical(@river, old @river) and identical(@chills, old @chills) and @ticks == old @ticks
+  claim identical(@rush, old @rush)
 
   // One waiting ring takes off, and nothing else about any ring changes.
   claim every i in 0..dozen {
@@ -133,6 +152,12 @@ pub fn Game.advance(edit self) -> List<Event> {
   claim identical(@river, old @river)
   spec has_begun = any ring in old @rings { ring.stage is not :waiting }
   claim @ticks == old @ticks + (if has_begun and not old @is_over() { 1 } else { 0 })
+
+  claim match (old @rush, @rush) {
+    (some(before), some(after)) => serves_fairly(before, after, @rings, @ticks)
+    (none, none) => true
+    else => false
+  }
 
   // Points that have been won are never taken away.
   claim @score() >= old @score()
@@ -167,6 +192,7 @@ pub fn Game.advance(edit self) -> List<Event> {
     }
   }
 
+  if edit @rush is some(rush) { rush.serve(@rings, @ticks) }
   events
 }
 
@@ -197,28 +223,31 @@ fn Game.crowding(self, index: Int) -> Crowding {
   crowding
 }
 
-fn points(ring: Ring) -> Points {
+fn plain_points(ring: Ring) -> Points {
   if ring.stage is :boxed { Grade(ring.doughnut).points } else { 0 }
 }
 
 pub fn Game.score(self) -> Score {
   claim never panics
-  claim result
-    == @rings.sum(ring => if ring.stage is :boxed { worse_points(ring.doughnut) } else { 0 })
+  spec graded =
+    @rings.sum(ring => if ring.stage is :boxed { worse_points(ring.doughnut) } else { 0 })
+  claim result == (if @rush is some(rush) { rush.score() } else { graded })
 
-  @rings.sum(ring => Int(points(ring)))
+  if @rush is some(rush) { return rush.score() }
+  @rings.sum(ring => Int(plain_points(ring)))
 }
 
 spec fn worse_points(doughnut: Doughnut) -> Int {
   min(points_for(doughnut.percent(:first)), points_for(doughnut.percent(:second)))
 }
 
-// Only a finished box can set a record.
+// Only a finished plain dozen can set a plain record.
 pub fn Game.record(self) -> Record? {
-  claim (result is not none) == @is_over()
+  claim (result is not none) == (@is_over() and @rush is none)
   claim if result is some(box) {
     box.score == @score() and box.seconds == @ticks / ticks_per_second
   }
 
-  if @is_over() { Record { score: @score(), seconds: @seconds() } } else { none }
+  if @rush is not none or not @is_over() { return none }
+  Record { score: @score(), seconds: @seconds() }
 }
