@@ -15,14 +15,20 @@
 
 html, body { background: var(--night) }
 
-/* The page is as wide as it can be while the whole river and its controls fit the window. */
+/* The page is as wide as it can be while the whole river and its controls fit the window. The
+   river takes whatever height the rest leaves it, and only a very small window scrolls. */
 main {
+  --width: min(100vw - 24px, max(860px, (100dvh - 170px) * 1200 / 680));
   display: grid;
-  grid-template-columns: minmax(0, 1fr);
+  grid-template:
+    "header" auto
+    "river" minmax(180px, calc(var(--width) * 680 / 1200))
+    "advice" auto
+    "controls" auto / minmax(0, 1fr);
   gap: 8px;
-  align-content: center;
-  width: min(100% - 24px, max(860px, (100dvh - 170px) * 1200 / 680));
-  min-height: 100dvh;
+  align-content: safe center;
+  width: var(--width);
+  height: 100dvh;
   margin: auto;
   padding: 8px 0;
   color: var(--cream);
@@ -30,6 +36,7 @@ main {
 }
 
 main > header {
+  grid-area: header;
   display: flex;
   flex-wrap: wrap;
   gap: 4px 12px;
@@ -40,7 +47,7 @@ main > header {
 [role="tablist"] { gap: 2px; margin: 0; border: 0; box-shadow: none }
 [role="tab"] { display: grid; gap: 0; justify-items: center; padding: 3px 8px; font-size: 0.85rem }
 [role="tab"] small { color: var(--gold); line-height: 1.1 }
-[role="tabpanel"] { display: grid; margin: 0; padding: 0 }
+[role="tabpanel"] { grid-area: river; display: grid; margin: 0; padding: 0; container-type: size }
 
 h1 {
   margin: 0;
@@ -56,6 +63,7 @@ button.icon:hover { background: #2a6269 }
 button.icon[aria-pressed="true"] { color: var(--night); background: var(--gold) }
 
 .advice {
+  grid-area: advice;
   display: flex;
   gap: 8px;
   align-items: center;
@@ -67,8 +75,8 @@ button.icon[aria-pressed="true"] { color: var(--night); background: var(--gold) 
 
 #river {
   display: block;
-  justify-self: center;
-  width: min(100%, max(100dvh - 170px, min(340px, 100dvh - 16px)) * 1200 / 680);
+  place-self: center;
+  width: min(100cqw, 100cqh * 1200 / 680);
   aspect-ratio: 1200 / 680;
   contain: size;
   cursor: crosshair;
@@ -93,8 +101,21 @@ button.icon[aria-pressed="true"] { color: var(--night); background: var(--gold) 
 
 /* The canvas turns the counter on its side whenever it's taller than it's wide. */
 @media (orientation: portrait) and (max-width: 700px) {
-  #river {
-    width: min(100%, max(260px, (100dvh - 290px) * 680 / 1200));
-    aspect-ratio: 680 / 1200;
+  main { grid-template-rows: auto minmax(440px, calc(var(--width) * 1200 / 680)) auto auto }
+  #river { width: min(100cqw, 100cqh * 680 / 1200); aspect-ratio: 680 / 1200 }
+}
+
+/* A phone on its side has no height to spare, so the controls go beside the river. */
+@media (orientation: landscape) and (max-height: 520px) {
+  main {
+    --width: calc(100vw - 16px);
+    grid-template:
+      "header header" auto
+      "river controls" minmax(160px, 1fr)
+      "advice controls" auto / minmax(0, 1fr) 250px;
+    gap: 4px 10px;
+    padding: 4px 0;
   }
+
+  .advice { min-height: 2.5em; font-size: 0.8rem; line-height: 1.25 }
 }

@@ -55,7 +55,8 @@ test "the page and its popups fit a phone, and a laptop" {
   for (width, height) in [(360, 780), (1280, 640)] {
     tab.resize(width, height)
     expect not tab.overflows_horizontally(css("html"))
-    expect tab.bounding_box(css("main")).height <= F64(height)
+    controls = tab.bounding_box(css(".controls"))
+    expect controls.y + controls.height <= F64(height)
     for button in ["Open the box", "How to play"] {
       tab.click(button)
       expect not tab.overflows_horizontally(css("dialog"))

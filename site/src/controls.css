@@ -1,4 +1,5 @@
 .controls {
+  grid-area: controls;
   display: flex;
   flex-wrap: wrap;
   gap: 6px 18px;
@@ -32,4 +33,14 @@
 
 @media (max-width: 700px) {
   .buttons, .tally { flex: 1 1 100% }
+}
+
+@media (orientation: landscape) and (max-height: 520px) {
+  .controls { gap: 2px 12px; align-content: space-evenly }
+  .slider { font-size: 0.78rem }
+  .buttons, .tally { flex: 1 1 100%; gap: 4px }
+  .toss { min-width: 0; padding-inline: 4px }
+  .tally dt { font-size: 0.66rem }
+  .tally dd { font-size: 1.05rem }
+  .tally .score { min-width: 3.5rem; padding-left: 6px }
 }

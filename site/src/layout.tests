@@ -1,0 +1,49 @@
+// Everything that a player needs is in the window at once.
+import test_tabs { BoundingBox, BrowserTab, css }
+import ./player { open_game, river }
+
+with test_tabs
+
+const screens = [(1280, 800), (390, 800), (800, 380)]
+
+const parts =
+  "h1, [role=tab], .extras button, #river, .advice, .slider, .buttons button, .tally div"
+
+// Boxes are measured in fractions of a pixel, so two that touch can seem to overlap by this much.
+const rounding = 0.1
+
+fn is_within(inner: BoundingBox, outer: BoundingBox) -> Bool {
+  inner.x >= outer.x - rounding
+    and inner.y >= outer.y - rounding
+    and inner.x + inner.width <= outer.x + outer.width + rounding
+    and inner.y + inner.height <= outer.y + outer.height + rounding
+}
+
+fn is_before(one: BoundingBox, other: BoundingBox) -> Bool {
+  one.x + one.width <= other.x + rounding or one.y + one.height <= other.y + rounding
+}
+
+fn expect_tidy(boxes: [BoundingBox], frame: BoundingBox) {
+  for index, box in boxes {
+    expect is_within(box, frame)
+    for other in boxes[..index] { expect is_before(box, other) or is_before(other, box) }
+  }
+}
+
+fn expect_to_fit(tab: BrowserTab) {
+  for (width, height) in screens {
+    tab.resize(width, height)
+    window = BoundingBox { x: 0.0, y: 0.0, width: F64(width), height: F64(height) }
+    expect not tab.overflows_horizontally(css("html"))
+    expect_tidy(tab.bounding_boxes(css(parts)), window)
+
+    // The river isn't made to fit by shrinking it away.
+    picture = tab.bounding_box(river())
+    expect max(picture.width, picture.height) > 0.55 * F64(max(width, height))
+  }
+}
+
+test "a plain dozen fits a laptop, and a phone either way up" {
+  set_time_limit(120s)
+  expect_to_fit(open_game())
+}
