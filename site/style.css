@@ -35,6 +35,15 @@ main {
   background: none;
 }
 
+main.rush {
+  grid-template:
+    "header header" auto
+    "chooser orders" auto
+    "river river" minmax(180px, calc(var(--width) * 680 / 1200))
+    "advice advice" auto
+    "controls controls" auto / auto minmax(0, 1fr);
+}
+
 main > header {
   grid-area: header;
   display: flex;
@@ -88,9 +97,17 @@ button.icon[aria-pressed="true"] { color: var(--night); background: var(--gold) 
 
 #river:focus-visible { outline: 2px solid #fff5; outline-offset: 1px }
 
+@media (max-width: 1120px), (max-height: 790px) {
+  h1 { font-size: 1.25rem; line-height: 1 }
+  h1 em { display: block }
+}
+
 @media (max-width: 880px) {
   main { gap: 5px }
-  h1 { font-size: 1.25rem }
+  main > header { column-gap: 4px }
+  h1 { font-size: 1.05rem }
+  [role="tab"] { padding-inline: 6px; font-size: 0.75rem }
+  .extras { gap: 4px }
   .advice { min-height: 2.5em; font-size: 0.8rem; line-height: 1.25 }
 }
 
@@ -102,6 +119,16 @@ button.icon[aria-pressed="true"] { color: var(--night); background: var(--gold) 
 /* The canvas turns the counter on its side whenever it's taller than it's wide. */
 @media (orientation: portrait) and (max-width: 700px) {
   main { grid-template-rows: auto minmax(440px, calc(var(--width) * 1200 / 680)) auto auto }
+
+  main.rush {
+    grid-template:
+      "header header" auto
+      "chooser chooser" auto
+      "river orders" minmax(440px, calc(var(--width) * 1200 / 680))
+      "advice advice" auto
+      "controls controls" auto / minmax(0, 1fr) 96px;
+  }
+
   #river { width: min(100cqw, 100cqh * 680 / 1200); aspect-ratio: 680 / 1200 }
 }
 
@@ -115,6 +142,15 @@ button.icon[aria-pressed="true"] { color: var(--night); background: var(--gold) 
       "advice controls" auto / minmax(0, 1fr) 250px;
     gap: 4px 10px;
     padding: 4px 0;
+  }
+
+  main.rush {
+    grid-template:
+      "header header" auto
+      "river chooser" auto
+      "river orders" 1fr
+      "river controls" auto
+      "advice controls" minmax(2rem, min-content) / minmax(0, 1fr) 296px;
   }
 
   .advice { min-height: 2.5em; font-size: 0.8rem; line-height: 1.25 }

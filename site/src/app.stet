@@ -3,6 +3,7 @@ import widgets/dialog
 import widgets/tabs
 import widgets/tooltips
 import ./box { OpenBox }
+import ./choosing { RushChooser, Ways }
 import ./controls { Controls, IconButton }
 import ./help { Help }
 import ./keys
@@ -16,12 +17,14 @@ import ./stage { Stage }
 claim never uses Storage.set except [records.submit, sound.toggle]
 
 view Page() {
-  <main class="dark" on.keydown={keys.press(event)}>
+  <main class="dark" class.rush={play.rush_number is not none} on.keydown={keys.press(event)}>
     <header>
       <h1>"Doughnuts " <em>"Down the River"</em></h1>
       <RiverTabs/>
+      <Ways/>
       <Extras/>
     </header>
+    if play.rush_number is some(number) { <RushChooser key={(play.course, number)} number={number}/> }
     <tabs.Panel id="rivers"><Stage/></tabs.Panel>
     <p class="advice" role="status"><Icon name={icons.chef_hat}/>{play.remark}</p>
     <Controls/>

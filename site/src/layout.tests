@@ -6,8 +6,7 @@ with test_tabs
 
 const screens = [(1280, 800), (390, 800), (800, 380)]
 
-const parts =
-  "h1, [role=tab], .extras button, #river, .advice, .slider, .buttons button, .tally div"
+const parts = "h1, [role=tab], .ways, .chooser > *, .extras button, #river, .advice, .slider, .buttons button, .tally div"
 
 // Boxes are measured in fractions of a pixel, so two that touch can seem to overlap by this much.
 const rounding = 0.1

@@ -8,6 +8,7 @@ import ./rules/course { Course }
 import ./rules/forecast { Forecast }
 import ./rules/game { Game }
 import ./rules/grade { Grade }
+import ./rules/order { RushNumber, other_rush, rush_count }
 import ./rules/ring { tick }
 import ./sound
 
@@ -37,6 +38,9 @@ var set_aside = Map<Course, Game>()
 pub live river = @course.river()
 live next_cut = @game.next_cut()
 
+// A plain dozen has none.
+pub live rush_number = @game.rush?.number
+
 pub live forecast = @next_cut.map(cut => Forecast(@river, cut, @aim, @course.foresight))
 
 pub live remark: Text = match @last_done {
@@ -44,7 +48,7 @@ pub live remark: Text = match @last_done {
   none => welcome(@course)
 }
 
-pub live is_paused = @popup is not none or start_again.running
+pub live is_paused = @popup is not none or start.running
 
 pub fn set_aim(aim: Aim) { @aim = aim }
 
@@ -74,20 +78,34 @@ fn switch_to(take game: Game) {
 }
 
 pub fn visit(course: Course) {
-  if course == @course { return }
+  // One tap can both enter a typed number and choose a river, and the question is about this one.
+  if course == @course or start.running { return }
   @set_aside[@course] = @game
   @course = course
   switch_to(@set_aside.swap_remove(course) else Game(@river))
 }
 
-// Unlike a visit, this always leaves the player with a dozen to fry.
+// Unlike a visit, this always leaves the player with a dozen to fry. That's one that they've begun
+// or chosen there, or else a new one of the kind that they've just played.
 pub fn move_on(course: Course) {
+  drawn: RushNumber? = if @game.rush is none { none } else { draw_rush() }
   visit(course)
-  if @game.is_over() { switch_to(Game(@river)) }
+  is_kept = (@game.is_under_way() or @game.rush is not none) and not @game.is_over()
+  if not is_kept { switch_to(Game(@river, rush_number: drawn)) }
   close_popup()
 }
 
-pub action start_again() {
+fn draw_rush() -> RushNumber {
+  current = @rush_number else return Random.below(rush_count) + 1
+  other_rush(current, Random.below(rush_count - 1))
+}
+
+pub fn start_new_rush() { start(draw_rush()) }
+
+pub fn start_again() { start(@rush_number) }
+
+// Starts that rush, or a plain dozen, on this river.
+pub action start(rush_number: RushNumber?) {
   skip if running
 
   if @game.is_under_way() {
@@ -100,7 +118,7 @@ pub action start_again() {
     if not is_sure { return close_popup() }
   }
 
-  switch_to(Game(@river))
+  switch_to(Game(@river, rush_number: rush_number))
   close_popup()
 }
 

@@ -56,3 +56,21 @@ pub fn lose(tab: BrowserTab, count: Int) {
     wait(800ms)
   }
 }
+
+pub fn type_rush(tab: BrowserTab, text: Str) {
+  tab.type("Rush number", text)
+  tab.press("enter")
+}
+
+pub fn open_rush(number: Int) -> BrowserTab {
+  tab = open_game()
+  tab.click("Morning rush")
+  type_rush(tab, "{number}")
+  tab
+}
+
+// The number of the rush that's being played, or "plain".
+pub fn way(tab: BrowserTab) -> Text {
+  is_plain = tab.attribute("Plain dozen", "aria-pressed") == "true"
+  if is_plain { "plain" } else { tab.value("Rush number") }
+}

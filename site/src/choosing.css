@@ -1,0 +1,46 @@
+.ways { display: flex; padding: 2px; border-radius: 14px; background: var(--tile) }
+
+button {
+  gap: 5px;
+  min-height: 28px;
+  height: 28px;
+  padding: 0 10px;
+  border: 0;
+  font-size: 0.82rem;
+  color: var(--cream);
+  background: var(--tile);
+  box-shadow: none;
+}
+
+button:hover { background: #2a6269 }
+button[aria-pressed="true"] { color: var(--night); background: var(--gold) }
+button[aria-pressed="false"] :global(svg) { color: var(--icing) }
+.short { display: none }
+
+.chooser { grid-area: chooser; display: grid; gap: 3px; align-content: center; width: 7.6rem }
+label { display: flex; flex: none; gap: 6px; align-items: center; font-size: 0.85rem }
+
+input {
+  flex: 1;
+  width: 2.4rem;
+  min-height: 28px;
+  height: 28px;
+  padding: 0 2px;
+  font-weight: bold;
+  text-align: center;
+  color: var(--gold);
+}
+
+p { margin: 0; font-size: 0.68rem; line-height: 1.1; color: #ffab9f }
+
+@media (max-width: 760px) {
+  .long { display: none }
+  .short { display: inline }
+}
+
+@media (orientation: portrait) and (max-width: 700px),
+  (orientation: landscape) and (max-height: 520px) {
+  .chooser { display: flex; gap: 5px; align-items: center; width: auto }
+  label, button { font-size: 0.75rem }
+  button { flex: none; padding: 0 8px }
+}
