@@ -7,6 +7,7 @@ import ./choosing { RushChooser, Ways }
 import ./controls { Controls, IconButton }
 import ./help { Help }
 import ./keys
+import ./orders { Orders }
 import ./play
 import ./records
 import ./rivers { RiverTabs }
@@ -24,7 +25,10 @@ view Page() {
       <Ways/>
       <Extras/>
     </header>
-    if play.rush_number is some(number) { <RushChooser key={(play.course, number)} number={number}/> }
+    if play.game.rush is some(rush) {
+      <RushChooser key={(play.course, rush.number)} number={rush.number}/>
+      <Orders rush={rush}/>
+    }
     <tabs.Panel id="rivers"><Stage/></tabs.Panel>
     <p class="advice" role="status"><Icon name={icons.chef_hat}/>{play.remark}</p>
     <Controls/>

@@ -1,12 +1,13 @@
 // Everything that a player needs is in the window at once.
-import test_tabs { BoundingBox, BrowserTab, css }
-import ./player { open_game, river }
+import test_tabs { BoundingBox, BrowserTab, css, wait }
+import ./player { open_game, open_rush, river, toss, type_rush }
 
 with test_tabs
 
 const screens = [(1280, 800), (390, 800), (800, 380)]
 
-const parts = "h1, [role=tab], .ways, .chooser > *, .extras button, #river, .advice, .slider, .buttons button, .tally div"
+const parts = "h1, [role=tab], .ways, .chooser > *, .orders li, .extras button, #river, "
+  + ".advice, .slider, .buttons button, .tally div"
 
 // Boxes are measured in fractions of a pixel, so two that touch can seem to overlap by this much.
 const rounding = 0.1
@@ -35,6 +36,11 @@ fn expect_to_fit(tab: BrowserTab) {
     window = BoundingBox { x: 0.0, y: 0.0, width: F64(width), height: F64(height) }
     expect not tab.overflows_horizontally(css("html"))
     expect_tidy(tab.bounding_boxes(css(parts)), window)
+    for nth in 1..=tab.count(css(".orders li")) {
+      card = ".orders li:nth-child({nth})"
+      expect_tidy(tab.bounding_boxes(css("{card} > *")), tab.bounding_box(css(card)))
+      expect not tab.overflows_horizontally(css(card))
+    }
 
     // The river isn't made to fit by shrinking it away.
     picture = tab.bounding_box(river())
@@ -45,4 +51,16 @@ fn expect_to_fit(tab: BrowserTab) {
 test "a plain dozen fits a laptop, and a phone either way up" {
   set_time_limit(120s)
   expect_to_fit(open_game())
+}
+
+test "a rush fits too, when it's new and when it's busy" {
+  set_time_limit(120s)
+  tab = open_rush(1)
+  expect_to_fit(tab)
+  tab.click("Fast forward")
+  for _ in 0..3 { toss(tab, -18.0, 36.0) }
+  wait(6s)
+  type_rush(tab, "91")
+  expect tab.texts(css(".clock"))[..3] == ["Gone", "2s!", "Served"]
+  expect_to_fit(tab)
 }

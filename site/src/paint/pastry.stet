@@ -1,5 +1,6 @@
 // What a doughnut looks like. Each function draws at the pen's origin.
 import browser
+import colors { Color }
 import math { tau }
 import ../rules/doughnut { Doughnut, Face, Percent }
 import ../rules/vector { Vector }
@@ -11,11 +12,16 @@ const crusts = [[250, 242, 220], [242, 208, 138], [208, 128, 44], [112, 56, 24],
 // The hole's radius, as a share of the doughnut's.
 const hole = 0.3
 
-pub fn crust_color(percent: Percent) -> Text {
+pub fn crust_at(percent: Percent) -> Color {
   step = min(percent / 50, 3)
   (from, to, beyond) = (crusts[step], crusts[step + 1], percent - 50 * step)
   mix = List.filled_by(3, i => from[i] + (to[i] - from[i]) * beyond / 50)
-  "rgb({mix[0]} {mix[1]} {mix[2]})"
+  colors.rgb(u8(mix[0]), u8(mix[1]), u8(mix[2]))
+}
+
+fn crust_color(percent: Percent) -> Text {
+  color = crust_at(percent)
+  "rgb({color.red()} {color.green()} {color.blue()})"
 }
 
 expect [0, 75, 200].map(crust_color) == ["rgb(250 242 220)", "rgb(225 168 91)", "rgb(34 22 18)"]
