@@ -1,5 +1,5 @@
 import test_tabs { css, wait }
-import ./player { open_game, river_tab, tally, toss }
+import ./player { lose, open_game, open_rush, river_tab, tally, toss }
 
 with test_tabs
 
@@ -18,6 +18,23 @@ test "the baker's advice follows the latest ring, and starts over on another riv
   toss(tab, -24.0, 19.0)
   wait(1s)
   expect tab.has_text(css(".advice"), "Number 1 went down a drain.") and tally(tab) == "11 0 0 1"
+}
+
+test "in a rush the baker accounts for each ring in turn, even if they arrive together" {
+  set_time_limit(120s)
+  tab = open_rush(45)
+  expect tab.has_text(css(".advice"), "Each customer wants two")
+  toss(tab, 30.0, 33.0)
+  wait(800ms)
+  lose(tab, 1)
+  expect tally(tab) == "10 0 1 1" and tab.texts(css(".score dd")) == ["0"]
+  expect tab.texts(css(".advice")) == ["Number 1 is spare: it never flipped, so it suits no shade."]
+
+  // A remark that's still to come doesn't follow the player to another river.
+  is_leaving = each(false, true)
+  if is_leaving { tab.click(river_tab("Fritter Falls")) }
+  wait(1s)
+  expect tab.has_text(css(".advice"), if is_leaving { "Stay out" } else { "Number 2 missed" })
 }
 
 test "nothing cooks or is tossed while the help is open" {

@@ -2,12 +2,11 @@
 import widgets/dialog
 import ./paint/effects { Effect, effect_seconds }
 import ./records
-import ./rules/advice { review, welcome }
+import ./rules/advice { review, review_serving, rush_welcome, welcome }
 import ./rules/aim { Aim }
 import ./rules/course { Course }
 import ./rules/forecast { Forecast }
 import ./rules/game { Game }
-import ./rules/grade { Grade }
 import ./rules/order { RushNumber, other_rush, rush_count }
 import ./rules/ring { tick }
 import ./sound
@@ -25,7 +24,7 @@ pub var aim = Aim(-20.0, 38.0)
 pub var is_hurrying = false
 pub var effects = List<Effect>()
 
-// The index of the ring that was boxed or lost most recently.
+// The index of the boxed or lost ring that the baker is talking about.
 var last_done: Int? = none
 
 // How many seconds the oil has been flowing for.
@@ -44,7 +43,10 @@ pub live rush_number = @game.rush?.number
 pub live forecast = @next_cut.map(cut => Forecast(@river, cut, @aim, @course.foresight))
 
 pub live remark: Text = match @last_done {
+  some(index) if @game.fate(index) is some(fate) =>
+    review_serving(@game.rings[index].doughnut, fate, index + 1)
   some(index) => review(@game.rings[index], index + 1)
+  none if @game.rush is not none => rush_welcome
   none => welcome(@course)
 }
 
@@ -71,6 +73,7 @@ pub fn close_popup() {
 
 fn switch_to(take game: Game) {
   present_box.stop()
+  remark_in_turn.stop()
   @effects.clear()
   @last_done = none
   @is_hurrying = false
@@ -130,6 +133,14 @@ action present_box() {
   @popup = :box
 }
 
+// A rush's doughnuts can arrive together, and the baker has to account for each.
+action remark_in_turn(index: Int) {
+  queue if running
+
+  @last_done = index
+  await sleep(1s)
+}
+
 fn finish() {
   records.submit(@course, @game)
   present_box()
@@ -141,9 +152,11 @@ fn advance() {
   @effects.retain(effect => effect.age < effect_seconds)
   for event in @game.advance() {
     @effects.push(Effect { event })
-    ring = @game.rings[event.index]
-    sound.announce(event.happening, Grade(ring.doughnut).verdict)
-    if ring.is_done() { @last_done = event.index }
+    sound.announce(event.happening, @game.is_success(event.index))
+    if @game.rings[event.index].is_done() {
+      if @game.rush is none { @last_done = event.index } else { remark_in_turn(event.index) }
+    }
+
     if @game.is_over() { finish() }
   }
 }

@@ -2,7 +2,6 @@
 import browser
 import random
 import storage
-import ./rules/grade { Verdict }
 import ./rules/ring { Happening }
 
 live muting = storage.slot("muted", false)
@@ -35,15 +34,15 @@ pub fn whoosh() {
   tone(180.0, 520.0, 0.18)
 }
 
-// `verdict` is how the ring that it happened to has turned out so far.
-pub fn announce(happening: Happening, verdict: Verdict) {
+// `is_success` says whether a ring that has been boxed turned out well.
+pub fn announce(happening: Happening, is_success: Bool) {
   match happening {
     :splashed => {
       tone(320.0, 90.0, 0.16)
       sizzle()
     }
     :flipped => tone(300.0, 880.0, 0.14)
-    :boxed if verdict == :golden => {
+    :boxed if is_success => {
       for i, pitch in [659.3, 784.0, 1046.5] { tone(pitch, pitch, 0.5, delay: 0.08 * F64(i)) }
     }
     :boxed => tone(392.0, 370.0, 0.3)

@@ -1,6 +1,7 @@
 // Splashes, puffs of flour and the words that pop up when something happens.
 import browser
 import math { tau }
+import ../rules/customer { customer_for }
 import ../rules/game { Game }
 import ../rules/grade { Grade }
 import ../rules/ring { Event }
@@ -20,16 +21,24 @@ pub fn draw(pen: Pen, game: Game, effect: Effect) {
     }
     :flipped => draw_spray(pen, effect, 38.0, "#fff6d5")
     :boxed => {
-      mark = Grade(game.rings[effect.event.index].doughnut)
-      if mark.verdict == :golden { draw_sprinkles(pen, effect) }
-      color = if mark.verdict == :golden { "#ffd95e" } else { "#fff" }
-      draw_words(pen, effect, "{mark.verdict.label} +{mark.points}", color)
+      is_success = game.is_success(effect.event.index)
+      if is_success { draw_sprinkles(pen, effect) }
+      color = if is_success { "#ffd95e" } else { "#fff" }
+      draw_words(pen, effect, outcome(game, effect.event.index), color)
     }
     :lost(:missed) => {
       draw_spray(pen, effect, 50.0, "#fffaeb")
       draw_words(pen, effect, "Splat!", "#ff8a7a")
     }
     :lost(:drained) => draw_words(pen, effect, "Glug!", "#ff8a7a")
+  }
+}
+
+fn outcome(game: Game, index: Int) -> Text {
+  match game.fate(index) {
+    some(:served(order, points)) => "{customer_for(order).called} +{points}"
+    some(:spare(_)) => "Spare"
+    none => "{Grade(game.rings[index].doughnut).verdict.label} +{game.points(index)}"
   }
 }
 

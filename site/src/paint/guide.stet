@@ -3,7 +3,6 @@ import browser
 import ../rules/aim { Aim }
 import ../rules/forecast { Forecast }
 import ../rules/game { Game }
-import ../rules/grade { Grade }
 import ../rules/river { River }
 import ../rules/vector { Vector }
 import ./pastry
@@ -68,12 +67,11 @@ fn draw_name(pen: Pen, name: Str, center: Vector) { caption(pen, name, center, 1
 
 // Each boxed doughnut's points are left where it landed, so that a good spot can be found again.
 pub fn draw_results(pen: Pen, game: Game) {
-  for ring in game.rings {
+  for index, ring in game.rings {
     if ring.stage is :boxed and ring.splash is some(splash) {
-      mark = Grade(ring.doughnut)
-      color = if mark.verdict == :golden { "#d9366f" } else { "#a8690f" }
+      color = if game.is_success(index) { "#d9366f" } else { "#a8690f" }
       disc(pen, splash, 0.8 * ring.doughnut.cut.radius, color)
-      caption(pen, "{mark.points}", splash, 11, "#fff")
+      caption(pen, "{game.points(index)}", splash, 11, "#fff")
     }
   }
 }

@@ -1,7 +1,10 @@
 // What the head baker has to say.
 import ./course { Course }
+import ./customer { customer_for }
+import ./doughnut { Doughnut }
 import ./grade { Grade, Verdict }
 import ./ring { Ring }
+import ./rush { Fate }
 
 pub table welcome(course: Course) -> Str {
   :butter_bend   => "Point at the oil, and click or let go to toss. Both faces should end near 100."
@@ -9,6 +12,9 @@ pub table welcome(course: Course) -> Str {
   :fritter_falls => "A ring can flip three times here. Stay out of the middle, which has a drain."
   :glaze_canyon  => "You can't see far ahead here, so learn from the scores left in the oil."
 }
+
+pub const rush_welcome =
+  "Each customer wants two, with both faces near their shade. Toss to start the clock."
 
 table remedy(verdict: Verdict) -> Str {
   :raw or :pale => "Give that face more time, or hotter oil."
@@ -26,6 +32,23 @@ pub fn review(ring: Ring, number: Int) -> Text {
     _ if ring.doughnut.browning(:second) == 0 => "never flipped. Pick a lane with a ramp ahead."
     else =>
       "is {mark.verdict.name} on its {mark.face.name} face, at {percent}. {remedy(mark.verdict)}"
+  }
+
+  "Number {number} {remark}"
+}
+
+// In a rush, a doughnut that's boxed is judged by the orders, and not by how golden it is.
+pub fn review_serving(doughnut: Doughnut, fate: Fate, number: Int) -> Text {
+  faces = "{doughnut.percent(:first)}/{doughnut.percent(:second)}"
+  remark: Text = match fate {
+    :served(order, points) =>
+      "went to {customer_for(order).called}, order {order + 1}, for {points} points."
+    :spare(:suits_no_shade) if doughnut.browning(:second) == 0 =>
+      "is spare: it never flipped, so it suits no shade."
+    :spare(:suits_no_shade) => "is spare: at {faces}, it suits no shade."
+    :spare(:full) => "is spare: the orders that it suits are full."
+    :spare(:gone) => "is spare: its customers have gone."
+    :spare(:full_or_gone) => "is spare: the orders that it suits are full or gone."
   }
 
   "Number {number} {remark}"

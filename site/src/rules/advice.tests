@@ -1,4 +1,4 @@
-import ./doughnut { Doughnut }
+import ./fixtures { browned }
 
 fn review_after(first_seconds: F64, second_seconds: F64) -> Text {
   var doughnut = Doughnut(:classic)
@@ -26,4 +26,19 @@ test "a raw face needs more time, and a burnt one less" {
     == "Number 3 is raw on its second face, at 25. Give that face more time, or hotter oil."
   expect review_after(6.0, 10.5)
     == "Number 3 is burnt on its second face, at 175. Give that face less time, or a faster lane."
+}
+
+test "in a rush, the baker says who took a doughnut, or why it's spare" {
+  expect review_serving(browned(145, 130), :served(4, 70), 1)
+    == "Number 1 went to Otto, order 5, for 70 points."
+  expect review_serving(browned(75, 125), :spare(:suits_no_shade), 2)
+    == "Number 2 is spare: at 75/125, it suits no shade."
+  expect review_serving(browned(75, 0), :spare(:suits_no_shade), 3)
+    == "Number 3 is spare: it never flipped, so it suits no shade."
+  expect review_serving(browned(75, 75), :spare(:gone), 4)
+    == "Number 4 is spare: its customers have gone."
+  expect review_serving(browned(75, 75), :spare(:full), 5)
+    == "Number 5 is spare: the orders that it suits are full."
+  expect review_serving(browned(75, 75), :spare(:full_or_gone), 6)
+    == "Number 6 is spare: the orders that it suits are full or gone."
 }

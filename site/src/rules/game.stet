@@ -10,7 +10,7 @@ import ./ring {
   ticks_per_second,
 }
 import ./river { River }
-import ./rush { Rush, serves_fairly }
+import ./rush { Fate, Rush, earnings, serves_fairly }
 
 must only panic explicitly
 
@@ -225,6 +225,28 @@ fn Game.crowding(self, index: Int) -> Crowding {
 
 fn plain_points(ring: Ring) -> Points {
   if ring.stage is :boxed { Grade(ring.doughnut).points } else { 0 }
+}
+
+// This is none in a plain dozen, and for a ring that isn't in the box.
+pub fn Game.fate(self, index: Int) -> Fate? {
+  require 0 <= index < dozen
+
+  (try @rush).fates[index]
+}
+
+// What a ring has added to the score.
+pub fn Game.points(self, index: Int) -> Points {
+  require 0 <= index < dozen
+
+  if @rush is none { plain_points(@rings[index]) } else { earnings(@fate(index)) }
+}
+
+// Whether a boxed ring is one to celebrate.
+pub fn Game.is_success(self, index: Int) -> Bool {
+  require 0 <= index < dozen
+
+  if @fate(index) is some(fate) { return fate is :served(_, _) }
+  Grade(@rings[index].doughnut).verdict == :golden
 }
 
 pub fn Game.score(self) -> Score {
