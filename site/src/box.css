@@ -38,6 +38,7 @@ ol {
 
 li {
   display: grid;
+  align-content: start;
   justify-items: center;
   margin: 0;
   padding: 6px 10px 9px;
@@ -60,6 +61,10 @@ figcaption { margin: 0; padding: 0 7px; border-radius: 9px; font-size: 0.78rem; 
 .golden { background: var(--gold); font-weight: bold }
 .dark { background: #8a4a1c; color: #fff }
 .burnt { background: #2a1a14; color: #fff }
+.served { font-weight: bold }
+.blond { background: #f7e2b0 }
+.toasty { background: #a05c22; color: #fff }
+.spare { outline: 1px dashed #7d5560 }
 
 @media (max-width: 600px) {
   .box { padding: 12px }
@@ -69,4 +74,5 @@ figcaption { margin: 0; padding: 0 7px; border-radius: 9px; font-size: 0.78rem; 
   ol { grid-template-columns: repeat(3, minmax(0, 1fr)) }
   li { padding: 2px 4px 5px }
   .verdict { padding: 1px 6px; font-size: 0.72rem }
+  .served { font-weight: normal }
 }

@@ -4,9 +4,12 @@ import widgets/dialog
 import ./paint/pastry
 import ./play
 import ./records
+import ./rules/customer { customer_for }
 import ./rules/doughnut { Doughnut, Face }
 import ./rules/grade { Grade, star_scores, stars_for }
+import ./rules/order { RushNumber, shade_of }
 import ./rules/ring { Ring, Stage }
+import ./rules/rush { Fate }
 import ./stars { Stars }
 
 // A face's canvas is this many pixels across, which is enough for a sharp screen.
@@ -19,7 +22,11 @@ pub view OpenBox() {
       for index, ring in play.game.rings key index { <Portion ring={ring} number={index + 1}/> }
     </ol>
     <footer>
-      <p>"100 is golden. Each is graded by its worse face, which is marked."</p>
+      if play.rush_number is some(number) {
+        <p>"Rush {number}. The marked face is the one further from its order's shade."</p>
+      } else {
+        <p>"100 is golden. Each is graded by its worse face, which is marked."</p>
+      }
       <Choices/>
     </footer>
   </dialog.Dialog>
@@ -75,24 +82,36 @@ table whereabouts(stage: Stage) -> Str {
 }
 
 view Portion(ring: Ring, number: Int) {
-  live mark = if ring.stage is :boxed { some(Grade(ring.doughnut)) } else { none }
+  live mark = Grade(ring.doughnut)
 
-  <li class.absent={@mark is none}>
+  <li class.absent={ring.stage is not :boxed}>
     <small>"{number}. {ring.doughnut.cut.label}"</small>
     <div class="faces">
       for face in Face.all {
-        <figure class.worse={@mark?.face == face}>
+        <figure class.worse={play.game.graded_face(number - 1) == face}>
           <FacePicture doughnut={ring.doughnut} face={face} number={number}/>
           <figcaption>{ring.doughnut.percent(face)}</figcaption>
         </figure>
       }
     </div>
-    if @mark is some(mark) {
-      <p class="verdict {mark.verdict.name}">"{mark.verdict.label} +{mark.points}"</p>
+    if play.rush_number is some(rush_number) and play.game.fate(number - 1) is some(fate) {
+      <Receipt rush_number={rush_number} fate={fate}/>
+    } else if ring.stage is :boxed {
+      <p class="verdict {@mark.verdict.name}">"{@mark.verdict.label} +{@mark.points}"</p>
     } else {
       <p class="verdict">{whereabouts(ring.stage)}</p>
     }
   </li>
+}
+
+view Receipt(rush_number: RushNumber, fate: Fate) {
+  if fate is :served(order, points) {
+    shade = shade_of(rush_number, order)
+    <p class="verdict served {shade.name}">"Order {order + 1} +{points}"</p>
+    <small>"{customer_for(order).called}, {shade.label}"</small>
+  } else {
+    <p class="verdict spare">"Spare"</p>
+  }
 }
 
 // The game stands still while the box is open, so a picture is painted again only if the browser

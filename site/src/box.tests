@@ -1,5 +1,5 @@
 import test_tabs { BrowserTab, css, role, wait }
-import ./player { lose, open_game, river, river_tab, tally, toss }
+import ./player { lose, open_game, open_rush, river, river_tab, tally, toss, toss_steadily, way }
 import ./rules/aim { Aim }
 import ./rules/course { Course }
 import ./rules/fixtures { pass_time }
@@ -160,4 +160,33 @@ test "after deciding not to start again, Space tosses" {
   tab.click("Keep frying")
   tab.press("space")
   expect tab.count(css("dialog")) == 0 and tally(tab) == "10 1 0 1"
+}
+
+test "a finished rush's box gives each doughnut's order and points, or says that it's spare" {
+  set_time_limit(5m)
+  tab = open_rush(45)
+  toss_steadily(tab)
+  expect tab.texts(css(".box li")) == [
+    "1. Classic 105 100 Order 1 +100 Hops, Golden",
+    "2. Classic 103 100 Order 1 +100 Hops, Golden",
+    "3. Classic 103 100 Order 2 +100 Kit, Golden",
+    "4. Mini 138 133 Order 4 +84 Pip, Toasty",
+    "5. Mini 138 133 Order 4 +84 Pip, Toasty",
+    "6. Classic 103 100 Order 2 +100 Kit, Golden",
+    "7. Jumbo 77 75 Order 3 +100 Fern, Blond",
+    "8. Jumbo 77 75 Order 3 +100 Fern, Blond",
+    "9. Classic 103 100 Spare",
+    "10. Mini 138 133 Order 5 +84 Otto, Toasty",
+    "11. Jumbo 77 75 Order 6 +100 Bea, Blond",
+    "12. Classic 103 100 Spare",
+  ]
+  expect tab.count(css(".box canvas")) == 24
+  expect tab.texts(css(".worse")).join(" ") == "105 103 103 138 138 103 77 77 138 77"
+  expect tab.texts(css(".summary")) == ["952 points in 46 seconds. The next star is at 1050."]
+  expect tab.texts(css(".rating")) == ["★★☆"]
+  expect tally(tab) == "0 0 12 0" and tab.texts(css(".score dd")) == ["952"]
+  expect tab.texts(css(".orders li"))[4..]
+    == ["5. Otto Toasty 125 Gone 84", "6. Bea Blond 75 Gone 100"]
+  tab.click("Fry another dozen")
+  expect way(tab) == "45" and tally(tab) == "12 0 0 0"
 }

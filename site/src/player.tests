@@ -74,3 +74,19 @@ pub fn way(tab: BrowserTab) -> Text {
   is_plain = tab.attribute("Plain dozen", "aria-pressed") == "true"
   if is_plain { "plain" } else { tab.value("Rush number") }
 }
+
+// Tosses all twelve to one spot of Butter Bend, three of the game's seconds apart, and waits for
+// the box. A quarter of a second is a whole number of ticks.
+pub fn toss_steadily(tab: BrowserTab) {
+  tab.set_frame_rate(4)
+  tab.type("Angle", "-18")
+  tab.type("Strength", "36")
+  tab.click("Fast forward")
+  wait(1s)
+  for _ in 0..12 {
+    tab.click(css(".toss"))
+    wait(1s)
+  }
+
+  wait(5s)
+}

@@ -3,7 +3,7 @@ import ./aim { Aim }
 import ./chill { Chill, cooling }
 import ./doughnut { Cut, Doughnut, Face }
 import ./grade { Grade, Points, points_for }
-import ./order { RushNumber }
+import ./order { RushNumber, shade_of }
 import ./record { Record, Score }
 import ./ring {
   Crowding, Event, Ring, Stage, ages_fairly, browns_fairly, flips_fairly, is_at, news, tick,
@@ -239,6 +239,17 @@ pub fn Game.points(self, index: Int) -> Points {
   require 0 <= index < dozen
 
   if @rush is none { plain_points(@rings[index]) } else { earnings(@fate(index)) }
+}
+
+// The face that a ring's points were given for. A spare has none.
+pub fn Game.graded_face(self, index: Int) -> Face? {
+  require 0 <= index < dozen
+
+  ring = @rings[index]
+  if ring.stage is not :boxed { return none }
+  rush = @rush else return Grade(ring.doughnut).face
+  some(:served(order, _)) = rush.fates[index] else return none
+  shade_of(rush.number, order).worse_face(ring.doughnut)
 }
 
 // Whether a boxed ring is one to celebrate.
