@@ -54,8 +54,19 @@ main > header {
 }
 
 [role="tablist"] { gap: 2px; margin: 0; border: 0; box-shadow: none }
-[role="tab"] { display: grid; gap: 0; justify-items: center; padding: 3px 8px; font-size: 0.85rem }
+
+[role="tab"] {
+  display: grid;
+  gap: 0;
+  align-content: start;
+  justify-items: center;
+  height: auto;
+  padding: 3px 8px;
+  font-size: 0.85rem;
+}
+
 [role="tab"] small { color: var(--gold); line-height: 1.1 }
+[role="tab"] .rush-record { color: var(--icing) }
 [role="tabpanel"] { grid-area: river; display: grid; margin: 0; padding: 0; container-type: size }
 
 h1 {

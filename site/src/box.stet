@@ -54,12 +54,21 @@ view Summary() {
         " in {play.game.seconds().with_noun("second", "seconds")}."
         if @next_star is some(needed) { " The next star is at {needed}." }
       </p>
-      if records.best(play.course) is some(best) {
-        <p class="best">"Your best here is {best.score} in {best.seconds} seconds."</p>
-      }
+      <Best/>
     </div>
     <span class="rating"><Stars score={@score}/></span>
   </header>
+}
+
+view Best() {
+  if play.rush_number is none {
+    best = records.best(play.course) else return
+    <p class="best">"Your best here is {best.score} in {best.seconds} seconds."</p>
+  } else if records.best_rush(play.course) is some(rush) {
+    <p class="best">
+      "Your best rush here is {rush.box.score} in {rush.box.seconds} seconds, in rush {rush.number}."
+    </p>
+  }
 }
 
 view Choices() {

@@ -61,6 +61,13 @@ test "a rush fits too, when it's new and when it's busy" {
   for _ in 0..3 { toss(tab, -18.0, 36.0) }
   wait(6s)
   type_rush(tab, "91")
+  tab.store(:local, "records", `{"best":{"butter_bend":{"score":1200,"seconds":99}}}`)
+  tab.store(
+    :local,
+    "rush_records",
+    `{"best":{"butter_bend":{"number":88,"box":{"score":1200,"seconds":49}}}}`,
+  )
+  expect tab.is_visible("Rush 88: 1200")
   expect tab.texts(css(".clock"))[..3] == ["Gone", "2s!", "Served"]
   expect_to_fit(tab)
 }

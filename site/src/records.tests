@@ -1,5 +1,5 @@
 import test_tabs { css, wait }
-import ./player { lose, open_game, river_tab, toss }
+import ./player { lose, open_game, open_rush, river_tab, toss, toss_steadily, type_rush, way }
 
 with test_tabs
 
@@ -81,4 +81,46 @@ test "muting leaves the records alone, and a finished box leaves the game muted"
   expect tab.stored(:local, "records") == earlier
   lose(tab, 12)
   expect tab.stored(:local, "records") != earlier and tab.stored(:local, "muted") == "true"
+}
+
+test "a river keeps its best rush and that rush's number, beside a plain record from before" {
+  set_time_limit(5m)
+  plain = `{"best":{"butter_bend":{"score":882,"seconds":46}}}`
+  tab = open_rush(45)
+  tab.store(:local, "records", plain)
+  toss_steadily(tab)
+  tab.press("escape")
+  type_rush(tab, "1")
+  toss_steadily(tab)
+  expect tab.texts(css(".summary b")) == ["652 points"] and tab.texts(css(".rating")) == ["★☆☆"]
+  expect tab.texts(css(".box .best")) == ["Your best rush here is 952 in 46 seconds, in rush 45."]
+  tab.reload()
+  expect tab.texts(css("[role=tab]")) == [
+    "Butter Bend ★★☆ 882 Rush 45: 952",
+    "Cruller Creek ☆☆☆",
+    "Fritter Falls ☆☆☆",
+    "Glaze Canyon ☆☆☆",
+  ]
+  expect way(tab) == "plain" and tab.stored(:local, "records") == plain
+}
+
+test "a plain dozen and a rush that finish together each set only their own record" {
+  set_time_limit(5m)
+  (plain, rush) = (open_game(), open_rush(45))
+  plain.click(river_tab("Cruller Creek"))
+  for tab in [plain, rush] {
+    tab.type("Angle", "0")
+    tab.type("Strength", "0")
+  }
+
+  for _ in 0..12 {
+    expect rush.stored(:local, "rush_records") is none
+    for tab in [plain, rush] { tab.click(css(".toss")) }
+    wait(800ms)
+  }
+
+  for tab in [plain, rush] {
+    expect tab.texts(css("[role=tab]"))[..2]
+      == ["Butter Bend ☆☆☆ Rush 45: 0", "Cruller Creek ☆☆☆ 0"]
+  }
 }

@@ -28,4 +28,7 @@ view RiverLabel(course: Course) {
     <Stars score={@best?.score else 0}/>
     if @best is some(best) { " {best.score}" }
   </small>
+  if records.best_rush(course) is some(rush) {
+    <small class="rush-record">"Rush {rush.number}: {rush.box.score}"</small>
+  }
 }

@@ -4,7 +4,7 @@ import ./chill { Chill, cooling }
 import ./doughnut { Cut, Doughnut, Face }
 import ./grade { Grade, Points, points_for }
 import ./order { RushNumber, shade_of }
-import ./record { Record, Score }
+import ./record { Record, RushRecord, Score }
 import ./ring {
   Crowding, Event, Ring, Stage, ages_fairly, browns_fairly, flips_fairly, is_at, news, tick,
   ticks_per_second,
@@ -283,4 +283,16 @@ pub fn Game.record(self) -> Record? {
 
   if @rush is not none or not @is_over() { return none }
   Record { score: @score(), seconds: @seconds() }
+}
+
+// Only a finished rush can set a rush record.
+pub fn Game.rush_record(self) -> RushRecord? {
+  claim (result is not none) == (@is_over() and @rush is not none)
+  claim if result is some(RushRecord { number, box }) {
+    @rush?.number == number and box.score == @score() and box.seconds == @ticks / ticks_per_second
+  }
+
+  rush = try @rush
+  if not @is_over() { return none }
+  RushRecord { number: rush.number, box: Record { score: @score(), seconds: @seconds() } }
 }

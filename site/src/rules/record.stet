@@ -1,10 +1,14 @@
 // The best box that has been made on a river.
 import json { Json }
+import ./order { RushNumber }
 
 pub type Score = Int where 0 <= it <= 1200
 
 pub data Record { score: Score, seconds: Int }
 pub Record is Json
+
+pub data RushRecord { number: RushNumber, box: Record }
+pub RushRecord is Json
 
 // Of two boxes with the same score, the quicker is better.
 pub fn best_of(held: Record?, challenger: Record) -> Record {
@@ -20,10 +24,27 @@ pub fn best_of(held: Record?, challenger: Record) -> Record {
   if challenger.score > record.score or is_quicker { challenger } else { record }
 }
 
+pub fn best_rush_of(held: RushRecord?, challenger: RushRecord) -> RushRecord {
+  claim result.box == best_of(held?.box, challenger.box)
+
+  // A score is never credited to another rush's number.
+  claim result == challenger or held == result
+
+  record = held else return challenger
+  if best_of(record.box, challenger.box) == record.box { record } else { challenger }
+}
+
 test "time counts only between equal scores" {
   held = Record { score: 700, seconds: 40 }
   expect best_of(held, Record { score: 698, seconds: 10 }) == held
   expect best_of(held, Record { score: 700, seconds: 41 }) == held
   expect best_of(held, Record { score: 700, seconds: 39 }).seconds == 39
   expect best_of(held, Record { score: 702, seconds: 99 }).seconds == 99
+}
+
+test "a rush that ties the record takes it only by being quicker" {
+  held = RushRecord { number: 45, box: Record { score: 952, seconds: 46 } }
+  (seconds, kept) = each((45, 7), (46, 45), (47, 45))
+  challenger = RushRecord { number: 7, box: Record { score: 952, seconds } }
+  expect best_rush_of(held, challenger).number == kept
 }
