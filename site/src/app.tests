@@ -48,6 +48,13 @@ test "nothing cooks or is tossed while the help is open" {
   expect tally(tab) == "11 1 0 0" and tab.count(css(".help")) == 0
 }
 
+test "the help explains the rush" {
+  tab = open_game()
+  tab.press("?")
+  expect tab.has_text(css(".help"), "Blond (75), Golden (100) or Toasty (125)")
+  expect tab.has_text(css(".help"), "minis rarely come out blond, or jumbos toasty")
+}
+
 test "nothing cooks while the tab is hidden" {
   tab = open_game()
   toss(tab, 30.0, 33.0)

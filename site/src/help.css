@@ -10,6 +10,16 @@
 h2 { font-family: var(--font-heading); font-size: 1.5rem; color: var(--icing); outline: none }
 p { margin: 10px 0; color: inherit }
 
+h3 {
+  display: flex;
+  gap: 8px;
+  align-items: center;
+  margin: 0;
+  padding-top: 14px;
+  border-top: 1px solid #fff3;
+  color: var(--icing);
+}
+
 .scale {
   display: flex;
   justify-content: space-between;

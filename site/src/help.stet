@@ -21,6 +21,7 @@ pub view Help() {
       "{Cut.jumbo.seconds_to_golden.to_fixed(0)} on a jumbo."
     </p>
     <Legend/>
+    <RushRules/>
     <shortcuts.Sheet class="keys" commands={keys.commands}/>
     <button class="primary" on.click={play.close_popup()}>"Back to the fryer"</button>
   </dialog.Dialog>
@@ -35,4 +36,19 @@ view Legend() {
     <li><Icon name={icons.circle_off}/>"Drains, and the counter, lose a ring."</li>
     <li><Icon name={icons.ellipsis}/>"The dotted route ignores other rings."</li>
   </ul>
+}
+
+view RushRules() {
+  <h3><Icon name={icons.alarm_clock}/>"The morning rush"</h3>
+  <p>
+    "Six customers each want two doughnuts, of any cut, in one shade: Blond (75), Golden (100) or "
+    "Toasty (125). Your first toss starts the clock, and they leave at 25, 30, 35, 40, 45 and 50 "
+    "seconds. Plan ahead, since minis rarely come out blond, or jumbos toasty."
+  </p>
+  <p>
+    "Each customer grades the face that's further from their shade: 100 points within 5, and 2 "
+    "fewer for each step beyond. They refuse less than 70. A doughnut goes to the open order that "
+    "gives most, or in a tie the one due first. If nobody takes it, it's spare and earns nothing."
+  </p>
+  <p>"There are 90 rushes. Type a number, or press New orders to draw one."</p>
 }
