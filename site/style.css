@@ -18,7 +18,7 @@ html, body { background: var(--night) }
 /* The page is as wide as it can be while the whole river and its controls fit the window. The
    river takes whatever height the rest leaves it, and only a very small window scrolls. */
 main {
-  --width: min(100vw - 24px, max(860px, (100dvh - 170px) * 1200 / 680));
+  --width: min(100vw - 24px, max(900px, (100dvh - 170px) * 1200 / 680));
   display: grid;
   grid-template:
     "header" auto
@@ -66,7 +66,7 @@ main > header {
 }
 
 [role="tab"] small { color: var(--gold); line-height: 1.1 }
-[role="tab"] .rush-record { color: var(--icing) }
+[role="tab"] .rush-record { font-size: 0.88em; color: var(--icing) }
 [role="tabpanel"] { grid-area: river; display: grid; margin: 0; padding: 0; container-type: size }
 
 h1 {
@@ -122,9 +122,13 @@ button.icon[aria-pressed="true"] { color: var(--night); background: var(--gold) 
   .advice { min-height: 2.5em; font-size: 0.8rem; line-height: 1.25 }
 }
 
-@media (max-width: 700px) {
+@media (max-width: 720px) {
+  [role="tab"] { padding: 2px; font-size: 0.7rem }
+}
+
+@media (max-width: 660px) {
   nav { order: 1; width: 100% }
-  [role="tab"] { flex: 1; padding: 2px 0; font-size: 0.7rem }
+  [role="tab"] { flex: 1; padding-inline: 0 }
 }
 
 /* The canvas turns the counter on its side whenever it's taller than it's wide. */

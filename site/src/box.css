@@ -75,4 +75,7 @@ figcaption { margin: 0; padding: 0 7px; border-radius: 9px; font-size: 0.78rem; 
   li { padding: 2px 4px 5px }
   .verdict { padding: 1px 6px; font-size: 0.72rem }
   .served { font-weight: normal }
+  .served + small { font-size: 0.68rem; line-height: 1.2 }
+  header { flex-wrap: nowrap }
+  .best, footer p { font-size: 0.7rem }
 }

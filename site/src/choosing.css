@@ -33,7 +33,7 @@ input {
 
 p { margin: 0; font-size: 0.68rem; line-height: 1.1; color: #ffab9f }
 
-@media (max-width: 760px) {
+@media (max-width: 799px) {
   .long { display: none }
   .short { display: inline }
 }

@@ -1,6 +1,7 @@
 // Everything that a player needs is in the window at once.
 import test_tabs { BoundingBox, BrowserTab, css, wait }
 import ./player { open_game, open_rush, river, toss, type_rush }
+import ./rules/course { Course }
 
 with test_tabs
 
@@ -53,6 +54,10 @@ test "a plain dozen fits a laptop, and a phone either way up" {
   expect_to_fit(open_game())
 }
 
+fn for_every_river(record: Str) -> Text {
+  `{"best":{` + Course.all.map(course => `"` + course.name + `":` + record).join(",") + `}}`
+}
+
 test "a rush fits too, when it's new and when it's busy" {
   set_time_limit(120s)
   tab = open_rush(1)
@@ -61,13 +66,10 @@ test "a rush fits too, when it's new and when it's busy" {
   for _ in 0..3 { toss(tab, -18.0, 36.0) }
   wait(6s)
   type_rush(tab, "91")
-  tab.store(:local, "records", `{"best":{"butter_bend":{"score":1200,"seconds":99}}}`)
-  tab.store(
-    :local,
-    "rush_records",
-    `{"best":{"butter_bend":{"number":88,"box":{"score":1200,"seconds":49}}}}`,
-  )
-  expect tab.is_visible("Rush 88: 1200")
+  box = `{"score":1200,"seconds":49}`
+  tab.store(:local, "records", for_every_river(box))
+  tab.store(:local, "rush_records", for_every_river(`{"number":88,"box":` + box + `}`))
+  expect tab.count(css(".rush-record", text: "Rush 88: 1200")) == 4
   expect tab.texts(css(".clock"))[..3] == ["Gone", "2s!", "Served"]
   expect_to_fit(tab)
 }

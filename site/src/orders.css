@@ -1,5 +1,6 @@
 .orders {
   grid-area: orders;
+  z-index: 1;
   display: grid;
   grid-template-columns: repeat(6, minmax(0, 1fr));
   gap: 4px;
