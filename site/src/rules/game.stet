@@ -3,7 +3,7 @@ import ./aim { Aim }
 import ./chill { Chill, cooling }
 import ./doughnut { Cut, Doughnut, Face }
 import ./grade { Grade, Points, points_for }
-import ./order { RushNumber, shade_of }
+import ./order { Order, RushNumber, shade_of }
 import ./record { Record, RushRecord, Score }
 import ./ring {
   Crowding, Event, Ring, Stage, ages_fairly, browns_fairly, flips_fairly, is_at, news, tick,
@@ -157,6 +157,15 @@ pub fn Game.advance(edit self) -> List<Event> {
     (some(before), some(after)) => serves_fairly(before, after, @rings, @ticks)
     (none, none) => true
     else => false
+  }
+
+  // No customer is left waiting while a doughnut that they'd have taken is made spare.
+  claim every i in 0..dozen {
+    if @rush is some(rush) and old @fate(i) is none and rush.fates[i] is some(:spare(_)) {
+      every order: Order {
+        not rush.is_open(order, @ticks) or rush.offer(order, @rings[i].doughnut) < 70
+      }
+    }
   }
 
   // Points that have been won are never taken away.

@@ -1,5 +1,5 @@
 // Serving a rush: which order each boxed doughnut goes to.
-import ./doughnut { Doughnut }
+import ./doughnut { Doughnut, Face }
 import ./grade { Points }
 import ./order { Order, RushNumber, due_ticks, least_accepted, order_count, order_size, shade_of }
 import ./record { Score }
@@ -25,6 +25,8 @@ pub fn Rush.new(number: RushNumber) -> Rush {
 }
 
 pub fn is_with(fate: Fate?, order: Order) -> Bool {
+  claim result == (any points: Points { fate == some(Fate.served(order, points)) })
+
   fate is some(:served(taker, _)) and taker == order
 }
 
@@ -52,6 +54,11 @@ pub fn Rush.is_open(self, order: Order, ticks: Int) -> Bool {
 
 // What an order would give for a doughnut, if it took it.
 pub fn Rush.offer(self, order: Order, doughnut: Doughnut) -> Points {
+  // Nobody takes a doughnut with a face that's more than 20 from the shade that they ordered.
+  spec wanted = shade_of(@number, order).percent
+  claim (result >= 70) == (every face: Face { (doughnut.percent(face) - wanted).abs() <= 20 })
+  claim result == shade_of(@number, order).points(doughnut)
+
   shade_of(@number, order).points(doughnut)
 }
 
