@@ -37,6 +37,14 @@ test "in a rush the baker accounts for each ring in turn, even if they arrive to
   expect tab.has_text(css(".advice"), if is_leaving { "Stay out" } else { "Number 2 missed" })
 }
 
+test "the baker keeps up with a rush in fast forward" {
+  set_time_limit(120s)
+  tab = open_rush(45)
+  tab.click("Fast forward")
+  lose(tab, 6)
+  expect tab.has_text(css(".advice"), "Number 6 missed")
+}
+
 test "nothing cooks or is tossed while the help is open" {
   tab = open_game()
   toss(tab, 30.0, 33.0)

@@ -138,7 +138,7 @@ action remark_in_turn(index: Int) {
   queue if running
 
   @last_done = index
-  await sleep(1s)
+  await sleep(if @is_hurrying { 333ms } else { 1s })
 }
 
 fn finish() {
