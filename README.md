@@ -10,34 +10,42 @@ A bakery's fryer has grown into a river. Lob a dozen rings of raw dough into it,
 
 ## Questions for the owner
 
-- **Should the rush follow the player from river to river?** Each river keeps its own game, so a river's tab shows its plain dozen until the rush is chosen there. Only the "On to…" button in a finished box carries the way of playing along.
-- **What becomes of a customer who's still waiting when the rush ends?** The clock stops then, so they'd wait for ever. They're shown as gone, and keep what they have.
+- **Is it right that a ring taken back from the oil keeps its browning?** The ticket doesn't say, and all of its cases take one from the air. SPEC.md says that browning never reverses, so it isn't made raw again. A player can also use that on purpose, to give one ring a second run.
 
 ## How to play
 
-You choose only an angle and a strength. Point at the oil and click, or drag a finger and let go. The two sliders do the same, and so do the arrow keys with Space. F is fast forward, and ? is help. To call off a toss, let go outside the picture or press Escape. For half a second after a click closes a popup, a click on the river tosses nothing, so a double click can't waste a ring.
+You choose only an angle and a strength. Point at the oil and click, or drag a finger and let go. The two sliders do the same, and so do the arrow keys with Space. T takes a toss back, F is fast forward, and ? is help. To call off a toss, let go outside the picture or press Escape. For half a second after a click closes a popup, a click on the river tosses nothing, so a double click can't waste a ring.
 
 - Each face browns from 0 to 200, and 100 is golden. A face within 5 of that is worth 100 points, and loses 2 for each step beyond. A box earns its stars at 500, 800 and 1050.
 - Pale channels are fast, red pools are hot and slow, and a drain or the counter loses the ring. Minis brown sooner than classics and jumbos later, so each wants its own route.
 - The dotted line shows where a ring would go if it were alone. It isn't alone: rings bump each other, and cold dough leaves a blue patch that slows the others' browning.
-- There are four rivers, and each shows less of the route than the one before.
+- There are four rivers, and each shows less of the route than the one before. Where the line stops short of the box, its tag is marked "so far".
 
 The river stands still while a popup is open, the tab is hidden or you're on another river. The browser keeps each river's best box, with time breaking a tie. A dozen doesn't survive a reload, and a ring in the air counts as floating.
+
+### Taking back a toss
+
+Each dozen, plain or rush, has one take-back. The button beside Toss says "1 left" or "spent", and it and T do nothing unless there's a ring to fetch.
+
+- It fetches the ring that was tossed last, from the air or the river. If that one is already boxed or lost, it's too late, and no earlier ring comes in its place.
+- The ring counts as waiting and goes next. It costs no points, and the box can still set a record. The clock runs on and the dozen stays under way, even if that was its first toss.
+- A ring from the river keeps its browning, and lands again with the same face down. The dotted line allows for that. Every ramp and whirlpool can flip it afresh, and the cool patch that it left fades as usual.
+- The baker says which number came back, and how brown it is if it isn't raw. In a rush, that remark takes its turn with the others.
 
 ### The morning rush
 
 The page opens on the plain dozen. "Morning rush", at the top, fries the same tray for six customers.
 
 - Each wants two doughnuts, of any cut, in one shade: Blond (75), Golden (100) or Toasty (125). Two want each shade, and the 90 arrangements, in alphabetical order, are rushes 1 to 90.
-- Orders 1 to 6 are due at 25, 30, 35, 40, 45 and 50 seconds on the game's clock. An order is open until it's full or the clock has passed its deadline. The seconds left are rounded up, and a customer frets for the last five.
+- Orders 1 to 6 are due at 25, 30, 35, 40, 45 and 50 seconds on the game's clock. An order is open until it's full or the clock has passed its deadline. The seconds left are rounded up, and a customer frets for the last five. One who's still waiting when the rush ends is shown as gone.
 - As it's boxed, a doughnut is graded for each open order by the face that's further from that shade: 100 points within 5, and 2 fewer for each step beyond. Customers refuse less than 70. It goes to the order that gives most, or in a tie the one due first. Doughnuts boxed together are served in tray order.
 - One that nobody takes is spare, which counts as boxed and earns nothing. An order that expires half filled keeps its doughnut and its points. The stars are the plain dozen's, and a rush ends when all twelve are boxed or lost.
-- The baker says who took each doughnut, or why it's spare. When several arrive together, each remark gets a second, or a third of one in fast forward.
+- The baker asks for a toss only until the clock has started, and says who took each doughnut, or why it's spare. When several arrive together, each remark gets a second, or a third of one in fast forward.
 - Entering the rush draws a number, "New orders" draws a different one, and "Start again" repeats it. A typed number counts on Enter or on leaving the field, and anything but a whole number from 1 to 90 is refused. Changing the number or the way of playing asks first if a dozen is under way.
-- Each river keeps its own game. "On to…" leaves a dozen that's under way there, or a rush that's been chosen, and otherwise starts the kind of game that was just finished.
+- Each river keeps its own game, and its own way of playing. "On to…" leaves a dozen that's under way there, or a rush that's been chosen, and otherwise starts the kind of game that was just finished.
 - Each river keeps its best finished rush, with its number, apart from its plain record, and its tab shows both. Time, in whole seconds, breaks a tie.
 
-The river, the orders, the advice, the Toss button and the tally fit without scrolling at 1280x800, 390x800 and 800x380.
+The river, the orders, the advice, the buttons and the tally fit without scrolling at 1280x800, 390x800 and 800x380. The river's words are at least as large at 800x380 as at 390x800.
 
 ## The rules
 
