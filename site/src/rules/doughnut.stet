@@ -13,7 +13,7 @@ pub type Browning = Int where 0 <= it <= charred
 // Browning as the player sees it: 0 is raw, 100 is golden and 200 is charcoal.
 pub type Percent = Int where 0 <= it <= 200
 
-// The first face is the one that's down when the doughnut lands.
+// The first face is the one that's down when the doughnut first lands.
 pub type Face = first | second
 
 pub table Cut | label: Str | radius: F64 | seconds_to_golden: F64 {

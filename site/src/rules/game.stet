@@ -22,7 +22,8 @@ const cuts: List<Cut> = [
   :jumbo, :jumbo, :classic, :mini, :jumbo, :classic,
 ]
 
-// Other files can't write these fields, so a game changes only by `toss` and `advance`.
+// Other files can't write these fields, so a game changes only by `toss`, `take_back` and
+// `advance`.
 pub type Game {
   pub readonly river: River,
   pub readonly rings: List<Ring>,
@@ -31,6 +32,8 @@ pub type Game {
   pub readonly rush: Rush? = none,
   // The clock runs from the first toss until the last ring is done.
   pub readonly ticks: Int = 0,
+  // The index of the ring that the dozen's one take-back was spent on.
+  pub readonly taken_back: Int? = none,
 }
   claim @rings.size == 12
   // Rings go one at a time, and in order: none leaves the tray until all before it have landed.
@@ -41,9 +44,14 @@ pub type Game {
   }
   // Dough that hasn't met the oil is raw, and has its first face down.
   claim every ring in @rings {
-    if ring.stage is :waiting | :flying(_, _) | :lost(:missed, _) {
+    if ring.splash is none {
       ring.doughnut.down == :first and every face: Face { ring.doughnut.browning(face) == 0 }
     }
+  }
+  // A ring has met the oil just if it got as far as the river, or was taken back from there.
+  claim every i in 0..dozen {
+    is_ashore = @rings[i].stage is :waiting | :flying(_, _) | :lost(:missed, _)
+    (@rings[i].splash is none) == is_ashore or (is_ashore and @taken_back == i)
   }
   // In a rush, the boxed rings and no others are with an order or spare. One that's with an order
   // has that order's points for it, which are enough not to be refused.
@@ -63,7 +71,7 @@ pub data Tally { waiting: Int, floating: Int, boxed: Int, lost: Int }
 pub fn Game.new(river: River, rush_number: RushNumber? = none) -> Game {
   claim every ring in result.rings { ring.stage is :waiting }
   claim result.ticks == 0 and result.chills.is_empty() and identical(result.river, river)
-  claim result.rush?.number == rush_number
+  claim result.rush?.number == rush_number and result.taken_back is none
 
   rush = rush_number.map(number => Rush(number))
   Game { river, rush, rings: cuts.map(cut => Ring { doughnut: Doughnut(cut) }) }
@@ -106,9 +114,12 @@ pub fn Game.is_over(self) -> Bool {
   @rings.all(ring => ring.is_done())
 }
 
-pub fn Game.is_under_way(self) -> Bool {
-  @rings.any(ring => ring.stage is not :waiting) and not @is_over()
+// Taking back the first toss fills the tray again, but doesn't undo the start.
+pub fn Game.has_begun(self) -> Bool {
+  @taken_back is not none or @rings.any(ring => ring.stage is not :waiting)
 }
+
+pub fn Game.is_under_way(self) -> Bool { @has_begun() and not @is_over() }
 
 pub fn Game.seconds(self) -> Int { @ticks / ticks_per_second }
 
@@ -120,7 +131,7 @@ pub fn Game.toss(edit self, aim: Aim) -> Bool {
   claim result == (has_dough and is_air_clear)
   claim if not result { identical(self, old self) }
   claim identical(@river, old @river) and identical(@chills, old @chills) and @ticks == old @ticks
-  claim identical(@rush, old @rush)
+  claim identical(@rush, old @rush) and @taken_back == old @taken_back
 
   // One waiting ring takes off, and nothing else about any ring changes.
   claim every i in 0..dozen {
@@ -138,6 +149,53 @@ pub fn Game.toss(edit self, aim: Aim) -> Bool {
   true
 }
 
+// The index of the ring that a take-back would fetch now.
+pub fn Game.fetchable(self) -> Int? {
+  // Rings go in order, so the one that was tossed last is the last that isn't waiting.
+  claim every i in 0..dozen {
+    is_latest = every later in i + 1..dozen { @rings[later].stage is :waiting }
+    is_afloat = @rings[i].stage is :flying(_, _) | :frying(_) | :tumbling(_, _)
+    (result == i) == (@taken_back is none and is_latest and is_afloat)
+  }
+
+  if @taken_back is not none { return none }
+  index = try @rings.find_last_where(ring => ring.stage is not :waiting)
+  if @rings[index].is_done() { none } else { index }
+}
+
+// Returns the index of the ring that came back, if one did.
+pub fn Game.take_back(edit self) -> Int? {
+  claim never panics
+  claim result == old @fetchable()
+  claim if result is none { identical(self, old self) } else { @taken_back == result }
+  claim identical(@river, old @river) and identical(@chills, old @chills) and @ticks == old @ticks
+  claim identical(@rush, old @rush)
+
+  // That ring goes next, with every ramp and whirlpool ahead of it again. No other ring changes.
+  claim if result is not none { @next() == result and @can_toss() and @is_under_way() }
+  claim every i in 0..dozen {
+    before = old @rings[i]
+    if result == i {
+      identical(@rings[i], Ring { doughnut: before.doughnut, splash: before.splash })
+    } else {
+      identical(@rings[i], before)
+    }
+  }
+
+  // It gives no second chance, no points and no way to unbrown or turn over a doughnut.
+  claim if old @taken_back is not none { identical(self, old self) }
+  claim @score() == old @score()
+  claim every i in 0..dozen { identical(@rings[i].doughnut, old @rings[i].doughnut) }
+  claim every i in 0..dozen {
+    if old @rings[i].stage is :boxed | :lost(_, _) { identical(@rings[i], old @rings[i]) }
+  }
+
+  index = try @fetchable()
+  @rings[index] = Ring { doughnut: @rings[index].doughnut, splash: @rings[index].splash }
+  @taken_back = index
+  index
+}
+
 // Lets one tick pass.
 pub fn Game.advance(edit self) -> List<Event> {
   claim every i in 0..dozen { ages_fairly(old @rings[i], @rings[i]) }
@@ -149,8 +207,9 @@ pub fn Game.advance(edit self) -> List<Event> {
     }
   }
 
-  claim identical(@river, old @river)
-  spec has_begun = any ring in old @rings { ring.stage is not :waiting }
+  claim identical(@river, old @river) and @taken_back == old @taken_back
+  spec has_begun = old @taken_back is not none
+    or any ring in old @rings { ring.stage is not :waiting }
   claim @ticks == old @ticks + (if has_begun and not old @is_over() { 1 } else { 0 })
 
   claim match (old @rush, @rush) {

@@ -29,11 +29,11 @@ pub data Event { index: Int, happening: Happening, position: Vector }
 pub data Ring {
   doughnut: Doughnut,
   stage: Stage = :waiting,
-  // Where it met the oil, if it has.
+  // Where it last met the oil, if it has.
   splash: Vector? = none,
   // Only ramps beyond this can flip it, so being bumped backward never earns a second flip.
   furthest: F64 = 0.0,
-  // A whirlpool holds a ring for a set time and only once, so that none can be trapped.
+  // A whirlpool holds a ring for a set time and once a toss, so that none can be trapped.
   seconds_whirled: F64 = 0.0,
   whirlpools_passed: List<Int> = [],
 }
