@@ -16,6 +16,8 @@ const tick = 1.0 / 120.0
 
 data Splash { index: Int, place: Place, time: F64 }
 
+data Regret { after_tosses: Int, after_ticks: Int }
+
 // What has come up, so that a test can tell that it wasn't all plain sailing.
 type Sight = hot_pool | cool_first_face | cool_second_face | pile_up | ramp | whirlpool | drain
 
@@ -28,6 +30,8 @@ type Referee {
   // Each ring's index, with that of a whirlpool that has flipped it.
   spent: Set<(Int, Int)> = Set(),
   sights: Set<Sight> = Set(),
+  last_tossed: Int? = none,
+  has_take_back: Bool = true,
 }
 
 fn fade(distance: F64, radius: F64) -> F64 {
@@ -159,10 +163,36 @@ fn Referee.watch_tick(edit self, edit game: Game) {
   }
 }
 
-// Tosses as fast as it can, mostly at where a ring in the oil is about to be.
-fn watch_crowded_dozen(river: River, seed: u64) -> Set<Sight> {
+// A ring that comes back starts its journey over, but its splash goes on cooling the others.
+fn Referee.watch_take_back(edit self, edit game: Game) {
+  var expected: Int? = none
+  if @has_take_back and @last_tossed is some(index) and not game.rings[index].is_done() {
+    expected = index
+    @has_take_back = false
+    @furthest[index] = 0.0
+    @ticks_whirled[index] = 0
+    for whirlpool in 0..@river.whirlpools.size { _ = @spent.swap_remove((index, whirlpool)) }
+  }
+
+  expect game.take_back() == expected
+}
+
+// Tosses as fast as it can, mostly at where a ring in the oil is about to be. If there's a
+// `regret`, it holds off after that many tosses, and then tries a take-back on every tick.
+fn watch_crowded_dozen(river: River, seed: u64, regret: Regret? = none) -> Set<Sight> {
   var game = Game(river), referee = Referee { river }, rng = random.new(seed)
+  var tosses = 0, ticks_held = 0
   while not game.is_over() {
+    if regret is some(Regret { after_tosses, after_ticks }) and tosses >= after_tosses {
+      if ticks_held < after_ticks {
+        ticks_held += 1
+        referee.watch_tick(edit game)
+        continue
+      }
+
+      referee.watch_take_back(edit game)
+    }
+
     if game.can_toss() and game.next() is some(next) {
       var along = rng.float() * river.bed.length(), across = 2.2 * rng.float() - 1.1
       if game.rings[rng.below(next + 1)].stage is :frying(body) {
@@ -171,6 +201,8 @@ fn watch_crowded_dozen(river: River, seed: u64) -> Set<Sight> {
       }
 
       expect game.toss(Aim.at(river.bed.point_at(along, across)))
+      referee.last_tossed = next
+      tosses += 1
     }
 
     referee.watch_tick(edit game)
@@ -201,6 +233,13 @@ fn cluttered_river(seed: u64) -> River {
 test "the referee agrees however a river's fittings are laid out" (layout: u64, seed: u64) {
   set_time_limit(120s)
   _ = watch_crowded_dozen(cluttered_river(layout), seed)
+}
+
+test "the referee agrees whenever a toss is taken back" (layout: u64, seed: u64) {
+  set_time_limit(120s)
+  var rng = random.new(seed)
+  regret = Regret { after_tosses: rng.below(13), after_ticks: rng.below(600) }
+  _ = watch_crowded_dozen(cluttered_river(layout), seed, regret: regret)
 }
 
 test "crowded dozens show the referee everything that it looks for" {

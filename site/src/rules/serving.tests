@@ -71,6 +71,7 @@ test "any rush is served as a plain model says, and fries just as a plain dozen 
   course: Course,
   number: RushNumber,
   seed: u64,
+  takes_back: Bool,
 ) {
   set_time_limit(120s)
   river = course.river()
@@ -84,6 +85,7 @@ test "any rush is served as a plain model says, and fries just as a plain dozen 
       expect game.toss(aim) == plain.toss(aim)
     }
 
+    if takes_back and rng.below(1200) == 0 { expect game.take_back() == plain.take_back() }
     expect game.advance() == plain.advance()
     for index, ring in game.rings {
       if ring.stage is not :boxed or expected[index] is not none { continue }
