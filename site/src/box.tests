@@ -2,6 +2,7 @@ import test_tabs { BrowserTab, css, role, wait }
 import ./player { lose, open_game, open_rush, river, river_tab, tally, toss, toss_steadily, way }
 import ./rules/aim { Aim }
 import ./rules/course { Course }
+import ./rules/doughnut { Doughnut }
 import ./rules/fixtures { pass_time }
 import ./rules/forecast { Forecast }
 import ./rules/game { Game }
@@ -66,8 +67,8 @@ test "a ring that goes down a drain keeps its browning, but gets no grade" {
   toss(tab, -24.0, 19.0)
   wait(1s)
   tab.click("Open the box")
-  percent = Forecast(Course.fritter_falls.river(), :classic, Aim(-24.0, 19.0), 2).ring.doughnut
-    .percent(:first)
+  forecast = Forecast(Course.fritter_falls.river(), Doughnut(:classic), Aim(-24.0, 19.0), 2)
+  percent = forecast.ring.doughnut.percent(:first)
   expect percent > 0 and tab.texts(css(".box li"))[0] == "1. Classic {percent} 0 Down the drain"
   expect tab.count(css(".worse")) == 0
 }

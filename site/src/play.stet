@@ -35,12 +35,12 @@ var set_aside = Map<Course, Game>()
 
 // These two change seldom, which keeps the forecast from being redone on every tick.
 pub live river = @course.river()
-live next_cut = @game.next_cut()
+live next_doughnut = @game.next_doughnut()
 
 // A plain dozen has none.
 pub live rush_number = @game.rush?.number
 
-pub live forecast = @next_cut.map(cut => Forecast(@river, cut, @aim, @course.foresight))
+pub live forecast = @next_doughnut.map(doughnut => Forecast(@river, doughnut, @aim, @course.foresight))
 
 pub live remark: Text = match @last_done {
   some(index) if @game.fate(index) is some(fate) =>

@@ -2,6 +2,7 @@ import test_tabs { css, wait }
 import ./player { color_at, is_dough, is_oil, is_tile, lose, open_game, point_at, river_tab, toss }
 import ./rules/aim { Aim }
 import ./rules/course { Course }
+import ./rules/doughnut { Doughnut }
 import ./rules/fixtures { pass_time }
 import ./rules/forecast { Forecast }
 import ./rules/game { Game }
@@ -106,7 +107,7 @@ test "a route starts out white, and a ramp's pink lip is in its own lane" {
 
 test "Glaze Canyon shows only the first six seconds of a route" {
   // There are eight marks to a second.
-  marks = Forecast(Course.glaze_canyon.river(), :classic, Aim(0.0, 61.0), 30).marks
+  marks = Forecast(Course.glaze_canyon.river(), Doughnut(:classic), Aim(0.0, 61.0), 30).marks
   (early, late) = (marks[5 * 8].position, marks[7 * 8].position)
 
   tab = open_game()

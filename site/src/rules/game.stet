@@ -102,7 +102,9 @@ pub fn Game.tally(self) -> Tally {
 // The index of the ring that goes next.
 pub fn Game.next(self) -> Int? { @rings.find_where(ring => ring.stage is :waiting) }
 
-pub fn Game.next_cut(self) -> Cut? { @rings[try @next()].doughnut.cut }
+pub fn Game.next_doughnut(self) -> Doughnut? { @rings[try @next()].doughnut }
+
+pub fn Game.next_cut(self) -> Cut? { @next_doughnut()?.cut }
 
 pub fn Game.can_toss(self) -> Bool {
   @next() is not none and not @rings.any(ring => ring.stage is :flying(_, _))
