@@ -9,19 +9,22 @@ pub view Controls() {
     <Sliders/>
     <div class="buttons" on.keydown={keys.keep_space(event)}>
       <TossButton/>
-      <IconButton
-        label="Fast forward"
-        aria-pressed={play.is_hurrying}
-        on.click={play.toggle_hurry()}
-      >
-        <Icon name={icons.fast_forward}/>
-      </IconButton>
-      <IconButton label="Open the box" on.click={play.open(:box)}>
-        <Icon name={icons.package_open}/>
-      </IconButton>
-      <IconButton label="Start again" on.click={play.start_again()}>
-        <Icon name={icons.rotate_ccw}/>
-      </IconButton>
+      <TakeBackButton/>
+      <div class="icons">
+        <IconButton
+          label="Fast forward"
+          aria-pressed={play.is_hurrying}
+          on.click={play.toggle_hurry()}
+        >
+          <Icon name={icons.fast_forward}/>
+        </IconButton>
+        <IconButton label="Open the box" on.click={play.open(:box)}>
+          <Icon name={icons.package_open}/>
+        </IconButton>
+        <IconButton label="Start again" on.click={play.start_again()}>
+          <Icon name={icons.rotate_ccw}/>
+        </IconButton>
+      </div>
     </div>
     <Tally/>
   </div>
@@ -65,6 +68,27 @@ view TossButton() {
 
   <button class="primary toss" disabled={@next_cut is none} on.click={play.toss()}>
     if @next_cut is some(cut) { "Toss a {cut.name}" } else { "All tossed" }
+  </button>
+}
+
+view TakeBackButton() {
+  // The focus goes to the river, since this button is then disabled and the next step is a toss.
+  fn take_back() {
+    play.take_back()
+    Window.focus("river")
+  }
+
+  <button
+    class="take-back"
+    aria-label="Take back"
+    aria-describedby="take-backs-left"
+    disabled={play.game.fetchable() is none}
+    on.click={take_back()}
+  >
+    "Take back"
+    <small id="take-backs-left">
+      if play.game.taken_back is none { "1 left" } else { "spent" }
+    </small>
   </button>
 }
 

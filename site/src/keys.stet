@@ -4,7 +4,14 @@ import ./play
 import ./pointer
 import ./rules/aim { Aim }
 
-pub type Move = turn(degrees: F64) | strengthen(amount: F64) | toss | hurry | cancel | help
+pub type Move =
+  | turn(degrees: F64)
+  | strengthen(amount: F64)
+  | toss
+  | take_back
+  | hurry
+  | cancel
+  | help
 
 pub const commands: List<Command<Move>> = [
   Command { id: :turn(-1.0), label: "Aim left", keys: "left" },
@@ -12,6 +19,7 @@ pub const commands: List<Command<Move>> = [
   Command { id: :strengthen(1.0), label: "Stronger", keys: "up" },
   Command { id: :strengthen(-1.0), label: "Gentler", keys: "down" },
   Command { id: :toss, label: "Toss", keys: "space" },
+  Command { id: :take_back, label: "Take back", keys: "t" },
   Command { id: :hurry, label: "Fast forward", keys: "f" },
   Command { id: :cancel, label: "Call off a click", keys: "escape" },
   Command { id: :help, label: "This help", keys: "?" },
@@ -25,6 +33,7 @@ pub fn press(event: KeyEvent) {
     :turn(degrees) => play.set_aim(Aim(play.aim.angle + degrees, play.aim.strength))
     :strengthen(amount) => play.set_aim(Aim(play.aim.angle, play.aim.strength + amount))
     :toss => if not event.repeat { play.toss() }
+    :take_back => if not event.repeat { play.take_back() }
     :hurry => if not event.repeat { play.toggle_hurry() }
     :cancel => pointer.cancel()
     :help => play.open(:help)

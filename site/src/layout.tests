@@ -1,5 +1,5 @@
 // Everything that a player needs is in the window at once.
-import test_tabs { BoundingBox, BrowserTab, css, wait }
+import test_tabs { BoundingBox, BrowserTab, css, open_blank_tab, wait }
 import ./player { open_game, open_rush, river, toss, type_rush }
 import ./rules/course { Course }
 
@@ -52,6 +52,20 @@ fn expect_to_fit(tab: BrowserTab) {
 test "a plain dozen fits a laptop, and a phone either way up" {
   set_time_limit(120s)
   expect_to_fit(open_game())
+}
+
+test "the buttons keep to their room on a touch screen, where they're larger" {
+  set_time_limit(120s)
+  tab = open_blank_tab()
+  tab.add_touch_screen()
+  tab.visit("/")
+  tab.click(each("Plain dozen", "Morning rush"))
+  for (width, height) in screens[..] + [(360, 780)] {
+    tab.resize(width, height)
+    window = BoundingBox { x: 0.0, y: 0.0, width: F64(width), height: F64(height) }
+    expect_tidy(tab.bounding_boxes(css(".slider, .buttons button, .tally div")), window)
+    for button in [".toss", ".take-back"] { expect not tab.overflows_horizontally(css(button)) }
+  }
 }
 
 fn for_every_river(record: Str) -> Text {

@@ -2,7 +2,7 @@
 import widgets/dialog
 import ./paint/effects { Effect, effect_seconds }
 import ./records
-import ./rules/advice { review, review_serving, rush_welcome, welcome }
+import ./rules/advice { review, review_serving, review_take_back, rush_welcome, welcome }
 import ./rules/aim { Aim }
 import ./rules/course { Course }
 import ./rules/forecast { Forecast }
@@ -24,8 +24,8 @@ pub var aim = Aim(-20.0, 38.0)
 pub var is_hurrying = false
 pub var effects = List<Effect>()
 
-// The index of the boxed or lost ring that the baker is talking about.
-var last_done: Int? = none
+// What the baker last said about a ring that was boxed, lost or taken back.
+var last_review: Text? = none
 
 // How many seconds the oil has been flowing for.
 pub var time = 0.0
@@ -40,12 +40,11 @@ live next_doughnut = @game.next_doughnut()
 // A plain dozen has none.
 pub live rush_number = @game.rush?.number
 
-pub live forecast = @next_doughnut.map(doughnut => Forecast(@river, doughnut, @aim, @course.foresight))
+pub live forecast =
+  @next_doughnut.map(doughnut => Forecast(@river, doughnut, @aim, @course.foresight))
 
-pub live remark: Text = match @last_done {
-  some(index) if @game.fate(index) is some(fate) =>
-    review_serving(@game.rings[index].doughnut, fate, index + 1)
-  some(index) => review(@game.rings[index], index + 1)
+pub live remark: Text = match @last_review {
+  some(words) => words
   none if @game.rush is not none => rush_welcome
   none => welcome(@course)
 }
@@ -56,6 +55,11 @@ pub fn set_aim(aim: Aim) { @aim = aim }
 
 pub fn toss() {
   if @game.toss(@aim) { sound.whoosh() }
+}
+
+pub fn take_back() {
+  index = @game.take_back() else return
+  say(review_take_back(@game.rings[index].doughnut, index + 1))
 }
 
 pub fn toggle_hurry() { @is_hurrying = not @is_hurrying }
@@ -75,7 +79,7 @@ fn switch_to(take game: Game) {
   present_box.stop()
   remark_in_turn.stop()
   @effects.clear()
-  @last_done = none
+  @last_review = none
   @is_hurrying = false
   @game = game
 }
@@ -134,11 +138,20 @@ action present_box() {
 }
 
 // A rush's doughnuts can arrive together, and the baker has to account for each.
-action remark_in_turn(index: Int) {
+action remark_in_turn(words: Text) {
   queue if running
 
-  @last_done = index
+  @last_review = words
   await sleep(if @is_hurrying { 333ms } else { 1s })
+}
+
+fn say(words: Text) {
+  if @game.rush is none { @last_review = words } else { remark_in_turn(words) }
+}
+
+fn review_done(index: Int) -> Text {
+  fate = @game.fate(index) else return review(@game.rings[index], index + 1)
+  review_serving(@game.rings[index].doughnut, fate, index + 1)
 }
 
 fn finish() {
@@ -153,10 +166,7 @@ fn advance() {
   for event in @game.advance() {
     @effects.push(Effect { event })
     sound.announce(event.happening, @game.is_success(event.index))
-    if @game.rings[event.index].is_done() {
-      if @game.rush is none { @last_done = event.index } else { remark_in_turn(event.index) }
-    }
-
+    if @game.rings[event.index].is_done() { say(review_done(event.index)) }
     if @game.is_over() { finish() }
   }
 }

@@ -62,7 +62,7 @@ fn draw_action(pen: CanvasRenderingContext2D) {
   bench.draw_tray_and_box(pen)
   bench.draw_spatula(pen, play.aim)
   if play.forecast is some(forecast) { guide.draw(pen, play.aim, forecast) }
-  if play.game.next() == 0 { guide.draw_names(pen, play.river) }
+  if not play.game.has_begun() { guide.draw_names(pen, play.river) }
   guide.draw_results(pen, play.game)
   rings.draw(pen, play.game, play.aim, play.effects)
   for effect in play.effects { effects.draw(pen, play.game, effect) }

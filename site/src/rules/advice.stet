@@ -53,3 +53,10 @@ pub fn review_serving(doughnut: Doughnut, fate: Fate, number: Int) -> Text {
 
   "Number {number} {remark}"
 }
+
+// The face that has browned may be underneath, so the player has to be told.
+pub fn review_take_back(doughnut: Doughnut, number: Int) -> Text {
+  (first, second) = (doughnut.percent(:first), doughnut.percent(:second))
+  if first == 0 and second == 0 { return "Number {number} came back." }
+  "Number {number} came back at {first}/{second}, and keeps that browning."
+}

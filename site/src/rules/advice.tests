@@ -42,3 +42,9 @@ test "in a rush, the baker says who took a doughnut, or why it's spare" {
   expect review_serving(browned(75, 75), :spare(:full_or_gone), 6)
     == "Number 6 is spare: the orders that it suits are full or gone."
 }
+
+test "the baker says which ring came back, and how brown it is" {
+  expect review_take_back(browned(0, 0), 1) == "Number 1 came back."
+  expect review_take_back(browned(0, 25), 12)
+    == "Number 12 came back at 0/25, and keeps that browning."
+}
