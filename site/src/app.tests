@@ -63,6 +63,13 @@ test "the help explains the rush" {
   expect tab.has_text(css(".help"), "minis rarely come out blond, or jumbos toasty")
 }
 
+test "the help explains the take-back, and lists its key" {
+  tab = open_game()
+  tab.press("?")
+  expect tab.has_text(css(".help"), "Once in each dozen, Take back or T fetches the ring")
+  expect tab.has_text(css(".keys"), "Take back")
+}
+
 test "nothing cooks while the tab is hidden" {
   tab = open_game()
   toss(tab, 30.0, 33.0)
