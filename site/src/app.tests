@@ -37,6 +37,21 @@ test "in a rush the baker accounts for each ring in turn, even if they arrive to
   expect tab.has_text(css(".advice"), if is_leaving { "Stay out" } else { "Number 2 missed" })
 }
 
+test "the baker asks for a toss only until a rush's clock has started" {
+  set_time_limit(120s)
+  goal = "Each customer wants two, with both faces near their shade."
+  tab = open_rush(45)
+  expect tab.texts(css(".advice")) == ["{goal} Toss to start the clock."]
+  toss(tab, -18.0, 36.0)
+  wait(3800ms)
+  expect tab.texts(css(".advice")) == [goal]
+
+  // Coming back to a river starts the advice over, and here the tray is full again too.
+  tab.press("t")
+  for title in ["Cruller Creek", "Butter Bend"] { tab.click(river_tab(title)) }
+  expect tab.texts(css(".advice")) == [goal] and tally(tab) == "12 0 0 0"
+}
+
 test "the baker keeps up with a rush in fast forward" {
   set_time_limit(120s)
   tab = open_rush(45)

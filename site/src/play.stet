@@ -45,7 +45,7 @@ pub live forecast =
 
 pub live remark: Text = match @last_review {
   some(words) => words
-  none if @game.rush is not none => rush_welcome
+  none if @game.rush is not none => rush_welcome(@game.has_begun())
   none => welcome(@course)
 }
 

@@ -13,8 +13,10 @@ pub table welcome(course: Course) -> Str {
   :glaze_canyon  => "You can't see far ahead here, so learn from the scores left in the oil."
 }
 
-pub const rush_welcome =
-  "Each customer wants two, with both faces near their shade. Toss to start the clock."
+pub fn rush_welcome(has_begun: Bool) -> Text {
+  goal = "Each customer wants two, with both faces near their shade."
+  if has_begun { goal } else { "{goal} Toss to start the clock." }
+}
 
 table remedy(verdict: Verdict) -> Str {
   :raw or :pale => "Give that face more time, or hotter oil."
