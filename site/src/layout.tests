@@ -54,12 +54,13 @@ test "a plain dozen fits a laptop, and a phone either way up" {
   expect_to_fit(open_game())
 }
 
-test "the buttons keep to their room on a touch screen, where they're larger" {
+test "everything fits a touch screen too, where the buttons are larger" {
   set_time_limit(120s)
   tab = open_blank_tab()
   tab.add_touch_screen()
   tab.visit("/")
   tab.click(each("Plain dozen", "Morning rush"))
+  expect_to_fit(tab)
   for (width, height) in screens[..] + [(360, 780)] {
     tab.resize(width, height)
     window = BoundingBox { x: 0.0, y: 0.0, width: F64(width), height: F64(height) }

@@ -61,6 +61,7 @@ i { width: 14px; height: 14px; border: 1px dashed #9c8873; border-radius: 50% }
 
 @media (orientation: portrait) and (max-width: 700px) {
   .orders { grid-template-columns: minmax(0, 1fr); gap: 3px }
+  li { grid-template-columns: 39px minmax(0, 1fr) }
 }
 
 @media (orientation: landscape) and (max-height: 520px) {
