@@ -56,8 +56,8 @@ class Tab:
             ".dispatchEvent(new Event('input', { bubbles: true }))"
         )
 
-    def resize(self, width, height):
-        screen = dict(width=width, height=height, deviceScaleFactor=1, mobile=False)
+    def resize(self, width, height, pixel_ratio=1):
+        screen = dict(width=width, height=height, deviceScaleFactor=pixel_ratio, mobile=False)
         self.call("Emulation.setDeviceMetricsOverride", **screen)
 
     def wait_for(self, expression):

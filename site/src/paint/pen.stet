@@ -3,6 +3,10 @@ import browser
 import math { pi, tau }
 import ../rules/vector { Vector }
 
+// On a wide canvas that's narrower than this, in the page's pixels, words stop shrinking with it.
+// That keeps them a little larger than on an upright phone.
+const legible_width = 840.0
+
 pub type Pen = CanvasRenderingContext2D
 
 pub data Rectangle { x: F64, y: F64, width: F64, height: F64 }
@@ -82,12 +86,15 @@ pub fn placed(pen: Pen, origin: Vector, angle: F64, draw: fn()) {
 }
 
 // A tall canvas shows the counter on its side. This draws words the right way up on either, and
-// larger on a tall one, which is a phone's.
+// larger on a phone's, which is tall or small.
 pub fn upright(pen: Pen, origin: Vector, draw: fn()) {
   placed(pen, origin, 0.0, () => {
     if pen.canvas.height > pen.canvas.width {
       pen.rotate(pi / 2.0)
       pen.scale(1.5, 1.5)
+    } else {
+      growth = max(legible_width / F64(pen.canvas.client_width), 1.0)
+      pen.scale(growth, growth)
     }
 
     draw()

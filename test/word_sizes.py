@@ -1,0 +1,46 @@
+#!/usr/bin/env python3
+"""The river's words are as large on a phone that's on its side as on one that's upright."""
+from support.chromium import open_game
+
+HELPERS = """
+// The height of each word's font, in the page's pixels.
+const sizes = new Map()
+const fillText = CanvasRenderingContext2D.prototype.fillText
+CanvasRenderingContext2D.prototype.fillText = function (words, x, y) {
+  const toPixels = this.getTransform()
+  const scale = Math.hypot(toPixels.a, toPixels.b) * this.canvas.clientWidth / this.canvas.width
+  sizes.set(words, Number(this.font.match(/([0-9.]+)px/)[1]) * scale)
+  fillText.call(this, words, x, y)
+}
+
+async function measure() {
+  for (let frame = 0; frame < 6; frame++) {
+    if (frame == 3) sizes.clear()
+    await new Promise(requestAnimationFrame)
+  }
+  return Object.fromEntries(sizes)
+}
+"""
+
+
+def measure(tab, width, height, pixel_ratio):
+    tab.resize(width, height, pixel_ratio)
+    return tab.evaluate("measure()")
+
+
+with open_game(HELPERS) as tab:
+    tab.slide("Angle", -18)
+    tab.slide("Strength", 36)
+    for way in ["Plain dozen", "Morning rush"]:
+        tab.click(f'[aria-label="{way}"]')
+        for pixel_ratio in [1, 3]:
+            upright = measure(tab, 390, 800, pixel_ratio)
+            sideways = measure(tab, 800, 380, pixel_ratio)
+            assert set(upright) == set(sideways) == {"105", "100", "Ramp", "Fast", "Hot"}, upright
+            assert all(sideways[word] >= upright[word] for word in upright), (sideways, upright)
+            assert upright["105"] > 7.5, upright
+
+    # A laptop's words aren't enlarged: a tag's are 13 of the counter's 1200 units.
+    laptop = measure(tab, 1280, 800, 1)
+    width = tab.evaluate("document.querySelector('#river').clientWidth")
+    assert abs(laptop["105"] - 13 * width / 1200) < 0.01, laptop
