@@ -48,5 +48,5 @@ with open_game(HELPERS) as tab:
     tab.wait_for("drawn.has('Splat!')")
 
     drawn, cut_off = tab.evaluate("[[...drawn], [...cutOff]]")
-    assert {"Drain!", "Whirlpool", "0"} <= set(drawn), drawn
+    assert {"Drain!", "Whirlpool", "0", "so far"} <= set(drawn), drawn
     assert not cut_off, f"These were cut off: {cut_off}"

@@ -42,7 +42,7 @@ fn draw_outcome(pen: Pen, forecast: Forecast) {
     :boxed => upright(pen, forecast.marks[0].position, () => pastry.draw_tag(pen, doughnut))
     else => {
       hoop(pen, last.position, doughnut.cut.radius, 2.0, "rgb(255 255 255 / 0.8)")
-      upright(pen, last.position, () => pastry.draw_tag(pen, doughnut))
+      upright(pen, last.position, () => pastry.draw_tag(pen, doughnut, note: "so far"))
     }
   }
 }

@@ -67,13 +67,15 @@ fn trace_ring(pen: Pen, radius: F64, seed: Int) {
   pen.arc(0, 0, radius * hole, 0, tau)
 }
 
-// A label with the browning of both faces, since the one that's cooking can't be seen.
-pub fn draw_tag(pen: Pen, doughnut: Doughnut) {
+// A label with the browning of both faces, since the one that's cooking can't be seen. A `note`
+// goes after them.
+pub fn draw_tag(pen: Pen, doughnut: Doughnut, note: Str? = none) {
   top = tag_top(pen, doughnut.cut.radius)
-  border = Rectangle(-36.0, top - 1.5, 72.0, 21.0)
+  pen.font = "bold 13px ui-rounded, system-ui, sans-serif"
+  note_width = if note is some(words) { pen.measure_text(words).width + 8.0 } else { 0.0 }
+  border = Rectangle(-36.0, top - 1.5, 72.0 + note_width, 21.0)
   bring_into_view(pen, border)
   slab(pen, border, 7.0, "rgb(40 22 10 / 0.85)")
-  pen.font = "bold 13px ui-rounded, system-ui, sans-serif"
   pen.text_align = :center
   pen.text_baseline = :middle
   for (face, left) in [(Face.first, -34.5), (Face.second, 0.5)] {
@@ -81,6 +83,11 @@ pub fn draw_tag(pen: Pen, doughnut: Doughnut) {
     slab(pen, Rectangle(left, top, 34.0, 18.0), 5.5, crust_color(percent))
     pen.fill_style = if percent > 112 { "#fff" } else { "#28160a" }
     pen.fill_text("{percent}", left + 17.0, top + 10.0)
+  }
+
+  if note is some(words) {
+    pen.fill_style = "#fff3dc"
+    pen.fill_text(words, 35.0 + note_width / 2.0, top + 10.0)
   }
 }
 
