@@ -17,7 +17,7 @@
 }
 
 .buttons { display: flex; gap: 8px; min-width: 0 }
-.toss { flex: 1; min-width: 9.5rem }
+.toss { flex: 1; min-width: 8rem }
 
 /* A touch screen has wider buttons, which give way before the row overflows. */
 .icons { display: flex; gap: inherit; min-width: 0 }

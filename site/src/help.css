@@ -1,7 +1,7 @@
 .help {
   --border: #fff3;
   --muted-foreground: var(--cream);
-  width: min(700px, 100vw - 16px);
+  width: min(780px, 100vw - 16px);
   max-width: none;
   color: var(--cream);
   background: var(--tile);
@@ -44,7 +44,7 @@ ul, .keys {
 }
 
 ul { grid-template-columns: repeat(auto-fit, minmax(min(17rem, 100%), 1fr)) }
-.keys { grid-template-columns: repeat(3, 1fr) }
+.keys { grid-template-columns: repeat(3, 1fr); row-gap: 0; padding-top: 0 }
 li { display: flex; gap: 8px; align-items: center; margin: 0 }
 li :global(svg) { flex: none; color: var(--gold) }
 button { width: 100% }

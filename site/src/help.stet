@@ -21,9 +21,8 @@ pub view Help() {
       "{Cut.jumbo.seconds_to_golden.to_fixed(0)} on a jumbo."
     </p>
     <p>
-      "Once in each dozen, Take back or T fetches the ring that you tossed last, from the air or "
-      "the river, but not once it's boxed or lost. It goes next, and keeps any browning that it "
-      "has. That costs no points, but the clock runs on."
+      "Once in each dozen, Take back or T fetches the ring that was tossed last, unless it's boxed "
+      "or lost. It goes next, and keeps its browning. That costs no points, but the clock runs on."
     </p>
     <Legend/>
     <RushRules/>

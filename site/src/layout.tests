@@ -69,6 +69,20 @@ test "everything fits a touch screen too, where the buttons are larger" {
   }
 }
 
+test "the whole help shows on a laptop" {
+  tab = open_game()
+  tab.resize(1280, 800)
+  tab.press("?")
+  expect is_within(tab.bounding_box("Back to the fryer"), tab.bounding_box(css(".help")))
+}
+
+test "the controls keep to one row on a short laptop, which has no height to spare" {
+  tab = open_game()
+  tab.resize(1280, 640)
+  (buttons, tally) = (tab.bounding_box(css(".buttons")), tab.bounding_box(css(".tally")))
+  expect buttons.x + buttons.width < tally.x
+}
+
 fn for_every_river(record: Str) -> Text {
   `{"best":{` + Course.all.map(course => `"` + course.name + `":` + record).join(",") + `}}`
 }
