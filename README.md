@@ -49,41 +49,43 @@ The river, the orders, the advice, the buttons and the tally fit without scrolli
 
 ## The rules
 
-These are **proved**, for any river and any tosses:
+These are **proved**, for any river, any tosses and any take-back:
 
 - **Only the face in the oil browns.** The face that's up doesn't, and neither does a ring that's waiting, in the air, boxed or lost. Dough that hasn't met the oil is raw. Whichever face is down browns by the same formula, from the oil's heat less the cooling. That formula, and working out the heat and the cooling, are only tested.
-- **Browning never reverses.**
+- **Browning never reverses,** even on a ring that's taken back.
 - **Each doughnut is graded by its worse face,** which in a plain dozen is the one further from 100, in the whole numbers that the player sees. It's called golden just when both faces are from 88 to 112. A face below that is pale, or raw at 45 or less, and one above it is dark, or burnt at 155 or more. One raw or burnt face makes it worth nothing. Points and stars are as "How to play" says. A plain dozen's score is the sum of the boxed doughnuts' grades, and no score ever falls.
 - **The numbers waiting, floating, boxed and lost add up to twelve.**
 - **Rings go one at a time,** in the tray's order: none is ever off the tray until all before it have landed. A toss is accepted just when one is waiting and the last has landed, and it changes only that ring.
-- A ring leaves the tray only by a toss, keeps its aim in flight, and then lands in the oil or is lost. Only from the oil can it tumble, go down a drain or be boxed, and a tumble can end only in the oil. It never changes its cut, and once it's boxed or lost it never changes at all.
-- A ring turns over just when it starts a tumble. Each time uses up a ramp that it has just reached, in that ramp's lane, or a whirlpool that it's in, and being bumped backward never gives one back. Working out how far along it is and in which lane or whirlpool, and how long a whirlpool holds it, are only tested.
+- **No dozen has more than one take-back, and it changes no ring but the one tossed last.** It's accepted just when it's unspent and that ring is in the air or the river, and a refused one changes nothing. The ring then goes next, with the same browning and the same face down, and the dozen is still under way. The score, the clock, the orders and the cool patches are untouched.
+- A ring leaves the tray only by a toss, and comes back only by the take-back. Otherwise it keeps its aim in flight, and then lands in the oil or is lost. Only from the oil can it tumble, go down a drain or be boxed, and a tumble that isn't cut short by a take-back can end only in the oil. It never changes its cut, and once it's boxed or lost it never changes at all.
+- A ring turns over just when it starts a tumble. Each time uses up a ramp that it has just reached, in that ramp's lane, or a whirlpool that it's in, and being bumped backward never gives one back, though a take-back does. Working out how far along it is and in which lane or whirlpool, and how long a whirlpool holds it, are only tested.
 - The game reports each splash, flip, boxing and loss to the page, and makes none up. A splash, a flip or a loss is reported where the ring is. The game's clock runs from the first toss until the last ring is done.
 - **Every boxed doughnut in a rush is with exactly one order or is spare, for good.** No other ring is either. A rush's score is the sum of the points that its orders gave, which are as "The morning rush" says.
 - **No order gets more than two doughnuts, a late one or one that it would refuse, and none is spare that an open order would have taken.** Each goes to the open order that gives most, or in a tie the one due first, and those boxed together go in tray order. Which shade each order of a rush wants, and the reason that's given for a spare, are only tested.
-- A toss or a tick never changes the way of playing or the rush's number.
+- A toss, a take-back or a tick never changes the way of playing or the rush's number.
 - Only a finished box makes a record, which has that box's score and time. A plain dozen makes only a plain record, and a rush only a rush record, with its own number. Of a record and a new box, the one that's kept has the higher score, or in a tie the shorter time, and other rivers' records are left alone. That the page hands in the right game for the right river, and that the browser saves each kind of record without touching the other, is only tested.
 
-The proofs stop at the rules and the table of records, and say nothing of what's drawn. A toss, a tick and the scoring can't panic, short of the clock overflowing, but laying out a river isn't covered. The proofs don't say that a ring ever gets anywhere, or that a ramp ever flips one. They take a ring that's frying to be in the oil, and that it stays between the banks is only tested.
+The proofs stop at the rules and the table of records, and say nothing of what's drawn. A toss, a take-back, a tick and the scoring can't panic, short of the clock overflowing, but laying out a river isn't covered. The proofs don't say that a ring ever gets anywhere, or that a ramp ever flips one. They take a ring that's frying to be in the oil, and that it stays between the banks is only tested.
 
 The compiler checks that only handing in a box and muting write to the browser's storage. That neither touches what the other saved is only tested. A saved score is checked at run time, as it's read, to be from 0 to 1200.
 
 These are **only tested**:
 
 - That dough splashes just when it lands between the banks. Every toss that there is, on all four rivers, is compared with the river's outline.
-- That the face in the oil does brown, and how fast. The currents, ramps, whirlpools, drains, bumps and cooling. All have examples, and a referee with its own figures checks the browning, cooling, bumps, ramps, whirlpools and drains on every tick of random, crowded dozens, on the four rivers and on made-up ones.
+- That the face in the oil does brown, and how fast. The currents, ramps, whirlpools, drains, bumps and cooling. All have examples, and a referee with its own figures checks the browning, cooling, bumps, ramps, whirlpools and drains on every tick of random, crowded dozens, on the four rivers and on made-up ones, where it also watches take-backs.
 - That every dozen finishes with no ring stuck or over the bank, and that each river can give three stars.
 - That the 90 rushes are the 90 arrangements, in order. Every one is checked.
 - That a rush fries just as a plain dozen does. Random rushes are played beside a plain dozen, and a model with its own figures checks who takes each doughnut, or why it's spare.
-- That a lone ring ends as its forecast says, and that each river shows less of it.
-- The page: its controls, its pauses, choosing a rush, the customers, the figures and colors that it shows, its fit at the three sizes, and saving the records, even from two tabs.
-- That no word on the river is cut off, that a rush's words there give the points that were earned, that the pictures come back if the browser loses its GPU, and that Mute silences everything. A page test can't see these, so the scripts in test/ drive the built site.
+- That a dozen with no take-back plays and scores as it did before there was one. The examples kept their figures.
+- That a lone ring ends as its forecast says, even after a take-back, and that each river shows less of it.
+- The page: its controls, the baker's remarks, its pauses, choosing a rush, the customers, the figures and colors that it shows, its fit at the three sizes, with a mouse or a touch screen, and saving the records, even from two tabs.
+- That no word on the river is cut off or too small on a phone, that only an unfinished route's tag says "so far", that a rush's words there give the points that were earned, that the pictures come back if the browser loses its GPU, and that Mute silences everything. A page test can't see these, so the scripts in test/ drive the built site.
 
 The tests run the code for the sounds, the sprays and the customers' faces, but nothing checks what they sound or look like.
 
 ## The code
 
-- site/src/rules has the game, with no vars or views. Start at game.stet, and then ring.stet, whose `ages_fairly`, `browns_fairly` and `flips_fairly` say what time may do to a ring. order.stet says what a rush's customers want, and rush.stet's `serves_fairly` who gets what. referee.tests and serving.tests repeat the rules' figures on purpose, so a change to one goes there too.
+- site/src/rules has the game, with no vars or views. Start at game.stet, and then ring.stet, whose `ages_fairly`, `browns_fairly` and `flips_fairly` say what time may do to a ring. `Game.take_back` is the only way back. order.stet says what a rush's customers want, and rush.stet's `serves_fairly` who gets what. referee.tests and serving.tests repeat the rules' figures on purpose, so a change to one goes there too.
 - site/src/paint draws on the canvas.
 - The rest of site/src is the page. play.stet holds the game and its clock, and app.stet lays out the views.
 
