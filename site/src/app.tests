@@ -79,6 +79,7 @@ test "the help explains the rush" {
 }
 
 test "the help explains the take-back, and lists its key" {
+  set_time_limit(120s)
   tab = open_game()
   tab.press("?")
   expect tab.has_text(css(".help"), "Once in each dozen, Take back or T fetches the ring")

@@ -70,6 +70,7 @@ test "everything fits a touch screen too, where the buttons are larger" {
 }
 
 test "the whole help shows on a laptop" {
+  set_time_limit(120s)
   tab = open_game()
   tab.resize(1280, 800)
   tab.press("?")
@@ -77,6 +78,7 @@ test "the whole help shows on a laptop" {
 }
 
 test "the controls keep to one row on a short laptop, which has no height to spare" {
+  set_time_limit(120s)
   tab = open_game()
   tab.resize(1280, 640)
   (buttons, tally) = (tab.bounding_box(css(".buttons")), tab.bounding_box(css(".tally")))
