@@ -51,23 +51,30 @@ The river, the orders, the advice, the buttons and the tally fit without scrolli
 
 These are **proved**, for any river, any tosses and any take-back:
 
-- **Only the face in the oil browns.** The face that's up doesn't, and neither does a ring that's waiting, in the air, boxed or lost. Dough that hasn't met the oil is raw. Whichever face is down browns by the same formula, from the oil's heat less the cooling. That formula, and working out the heat and the cooling, are only tested.
+- **Only the face in the oil browns.** The face that's up doesn't, and neither does a ring that's waiting, in the air, boxed or lost. Dough that hasn't met the oil is raw. Both faces brown by the same formula, from the oil's heat less the cooling.
 - **Browning never reverses,** even on a ring that's taken back.
-- **Each doughnut is graded by its worse face,** which in a plain dozen is the one further from 100, in the whole numbers that the player sees. It's called golden just when both faces are from 88 to 112. A face below that is pale, or raw at 45 or less, and one above it is dark, or burnt at 155 or more. One raw or burnt face makes it worth nothing. Points and stars are as "How to play" says. A plain dozen's score is the sum of the boxed doughnuts' grades, and no score ever falls.
+- **Each doughnut is graded by its worse face.** In a plain dozen that's the one further from 100, going by the whole numbers that the player sees. A face is raw up to 45, pale up to 87, golden up to 112, dark up to 154 and burnt beyond. A doughnut is golden only if both faces are, and is worth nothing if either is raw or burnt.
+- **No score ever falls.** A plain dozen's is the sum of its boxed doughnuts' points. Points and stars are as "How to play" says.
 - **The numbers waiting, floating, boxed and lost add up to twelve.**
-- **Rings go one at a time,** in the tray's order: none is ever off the tray until all before it have landed. A toss is accepted just when one is waiting and the last has landed, and it changes only that ring.
+- **Rings go one at a time,** in the tray's order. A toss is accepted just when a ring is waiting and none is in the air, and it changes only the ring that's tossed.
 - **No dozen has more than one take-back, and it changes no ring but the one tossed last.** It's accepted just when it's unspent and that ring is in the air or the river, and a refused one changes nothing. The ring then goes next, with the same browning and the same face down, and the dozen is still under way. The score, the clock, the orders and the cool patches are untouched.
-- A ring leaves the tray only by a toss, and comes back only by the take-back. Otherwise it keeps its aim in flight, and then lands in the oil or is lost. Only from the oil can it tumble, go down a drain or be boxed, and a tumble that isn't cut short by a take-back can end only in the oil. It never changes its cut, and once it's boxed or lost it never changes at all.
-- A ring turns over just when it starts a tumble. Each time uses up a ramp that it has just reached, in that ramp's lane, or a whirlpool that it's in, and being bumped backward never gives one back, though a take-back does. Working out how far along it is and in which lane or whirlpool, and how long a whirlpool holds it, are only tested.
-- The game reports each splash, flip, boxing and loss to the page, and makes none up. A splash, a flip or a loss is reported where the ring is. The game's clock runs from the first toss until the last ring is done.
+- **A ring skips no step of its journey.** It leaves the tray only by a toss, can't be steered in the air, and comes back only by the take-back. Only from the oil can it tumble, go down a drain or be boxed. A tumble ends back in the oil, unless the ring is taken back. A ring never changes its cut, and once it's boxed or lost it never changes at all.
+- **Only a ramp or a whirlpool flips a ring, and each at most once a toss,** even if the ring is bumped backward. It has to have just reached the ramp, in the ramp's lane, or be in the whirlpool. It turns over as its tumble starts.
+- The page is told of each splash, flip, boxing and loss, and of none that didn't happen. It's told where the ring was, except for a boxing.
+- The game's clock runs from the first toss until the last ring is boxed or lost.
 - **Every boxed doughnut in a rush is with exactly one order or is spare, for good.** No other ring is either. A rush's score is the sum of the points that its orders gave, which are as "The morning rush" says.
 - **No order gets more than two doughnuts, a late one or one that it would refuse, and none is spare that an open order would have taken.** Each goes to the open order that gives most, or in a tie the one due first, and those boxed together go in tray order. Which shade each order of a rush wants, and the reason that's given for a spare, are only tested.
-- A toss, a take-back or a tick never changes the way of playing or the rush's number.
-- Only a finished box makes a record, which has that box's score and time. A plain dozen makes only a plain record, and a rush only a rush record, with its own number. Of a record and a new box, the one that's kept has the higher score, or in a tie the shorter time, and other rivers' records are left alone. That the page hands in the right game for the right river, and that the browser saves each kind of record without touching the other, is only tested.
+- The way of playing and the rush's number stay the same throughout a dozen.
+- Only a finished box makes a record, which has that box's score and time. A plain dozen makes only a plain record, and a rush only a rush record, with its own number. A river keeps the better of its record and the new box, by score and then by time, and other rivers' records are left alone.
+- A toss, a take-back, a step of the clock and the scoring can't crash, unless the clock overflows. Laying out a river isn't covered.
 
-The proofs stop at the rules and the table of records, and say nothing of what's drawn. A toss, a take-back, a tick and the scoring can't panic, short of the clock overflowing, but laying out a river isn't covered. The proofs don't say that a ring ever gets anywhere, or that a ramp ever flips one. They take a ring that's frying to be in the oil, and that it stays between the banks is only tested.
+The proofs leave three gaps, which only tests cover:
 
-The compiler checks that only handing in a box and muting write to the browser's storage. That neither touches what the other saved is only tested. A saved score is checked at run time, as it's read, to be from 0 to 1200.
+- **Where a ring goes.** It isn't proved that a ring lands where it was aimed, stays between the banks, goes down a drain only where there is one, or is boxed only at the river's end. Nor is it proved that a ring ever arrives, or that a ramp ever flips one. Finding a ring's place and lane, and how long a whirlpool holds it, are only tested too.
+- **How fast it browns:** the formula, the oil's heat and the cooling.
+- **The page:** what it draws, that its buttons and keys do what they say, that its clock keeps real time, and that it saves each finished box under the right river.
+
+The compiler checks that only finishing a box and muting write to the browser's storage. That the plain records, the rush records and the mute setting leave each other alone is only tested. A saved score is checked as it's read, to be from 0 to 1200. If one record can't be read, the page shows none of that kind, plain or rush, for any river.
 
 These are **only tested**:
 
