@@ -1,5 +1,31 @@
 # Reviews
 
+## 2027-01-08, second review, at cd23fa3
+
+This one looked where the first, below, didn't. It found one more bug, in the page. The code hasn't changed since the first, so that one's bug and questions stand too.
+
+### Bug: a finished rush's box is thrown out unseen if a number has been typed but not entered
+
+- **Input.** In Chromium at 390x800 with a touch screen, play rush 45 on Butter Bend. Toss at angle -18 and strength 36, every three seconds. While the last rings float, tap the rush's number and type 7 in its place. Don't press Enter or leave the field, and wait.
+- **Right answer.** The box opens with 952 points and both faces of all twelve, as it does when nothing is typed. SPEC.md says that the finished box shows both faces of every doughnut. README.md says that a typed number counts on Enter or on leaving the field, and the player did neither.
+- **What it did.** The box never showed. About a second after the last ring arrived, the page started rush 7 by itself, without asking: the tally went to 12, 0, 0, 0 and the score to 0. The finished box can't be got back, since "Open the box" shows the new, empty one. The record, 952, was saved.
+- **It also happens** with a mouse at 1280x800, and with half of a number: a player who has typed the 1 of 12 is put in rush 1. If the field holds the current number or a refused one, the box opens as it should.
+
+### For the owner to decide
+
+- **Tapping the river to leave the number's field also tosses a ring.** With a dozen under way and a new number typed, one tap both asks "Throw out this dozen?" and tosses. After "Keep frying", that ring is gone from the tray. A tap on Toss or "Take back" only asks.
+- **The finished box scrolls on a phone.** At 390x800 by touch, a rush's box shows "Fry another dozen", but "On to…" is out of sight below it. At 800x380 only four doughnuts show whole, and neither button. The ticket says that everything fits at the three sizes, while README.md promises that only for the main screen.
+- **On a 375x667 touch screen, Toss and "Take back" run off the bottom,** by 19 pixels in a plain dozen and 52 in a rush, so the page has to be scrolled. That's outside the three promised sizes.
+
+### What was tried
+
+- The ticket's "plays and scores as before", against a build of b4664c8, from before the take-back. The same tosses, in a plain dozen and a rush on each river, gave the same boxes and saved the same records.
+- Every toss that there is, in half steps, for each cut and river. No lone ring got stuck, tumbled over a ramp or a drain, or left a whirlpool unflipped.
+- A number that's typed when a rush ends, or when each of nine controls is tapped. Declining the question twice, and the game's keys while it's open. Changing river while the baker has remarks still to make.
+- Dragging out of the river and into it, Escape in a drag, Ctrl+T, and the browser's Back button.
+- Storage that's blocked outright, in a browser with no sound: the game plays, and warns that it couldn't save. A tab that's frozen while another sets a record, and then finishes a worse box: the record is kept.
+- Fast forward at four frames a second on each river, and the fit by touch at ten sizes, with all eight records showing.
+
 ## 2027-01-08, at a2675cf
 
 One bug was found, in the keyboard's controls. None was found in the frying, the scores, the serving or the records.
