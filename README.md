@@ -8,10 +8,6 @@ A bakery's fryer has grown into a river. Lob a dozen rings of raw dough into it,
     stet test --scripts # also runs those in test/, which need Python 3.10 and Chromium
     stet release        # writes the site to site/dist
 
-## Questions for the owner
-
-- **Is it right that a ring taken back from the oil keeps its browning?** The ticket doesn't say, and all of its cases take one from the air. SPEC.md says that browning never reverses, so it isn't made raw again. A player can also use that on purpose, to give one ring a second run.
-
 ## How to play
 
 You choose only an angle and a strength. Point at the oil and click, or drag a finger and let go. The two sliders do the same, and so do the arrow keys with Space. T takes a toss back, F is fast forward, and ? is help. To call off a toss, let go outside the picture or press Escape. For half a second after a click closes a popup, a click on the river tosses nothing, so a double click can't waste a ring.
@@ -29,7 +25,7 @@ Each dozen, plain or rush, has one take-back. The button beside Toss says "1 lef
 
 - It fetches the ring that was tossed last, from the air or the river. If that one is already boxed or lost, it's too late, and no earlier ring comes in its place.
 - The ring counts as waiting and goes next. It costs no points, and the box can still set a record. The clock runs on and the dozen stays under way, even if that was its first toss.
-- A ring from the river keeps its browning, and lands again with the same face down. The dotted line allows for that. Every ramp and whirlpool can flip it afresh, and the cool patch that it left fades as usual.
+- A ring from the river keeps its browning, and lands again with the same face down, so a player may give one a second run on purpose. The dotted line allows for that. Every ramp and whirlpool can flip it afresh, and the cool patch that it left fades as usual.
 - The baker says which number came back, and how brown it is if it isn't raw. In a rush, that remark takes its turn with the others.
 
 ### The morning rush
