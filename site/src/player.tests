@@ -1,5 +1,5 @@
 // What the page tests share: a player's hands and eyes.
-import test_tabs { BrowserTab, TestColor, css, open_tab, wait }
+import test_tabs { BrowserTab, TestColor, css, open_blank_tab, open_tab, wait }
 
 pub fn river() -> Text { css("#river") }
 
@@ -8,6 +8,26 @@ pub fn open_game() -> BrowserTab {
   tab.set_frame_rate(5)
   wait(400ms)
   tab
+}
+
+pub table Device | width: Int | height: Int | has_touch: Bool {
+  phone | 390 | 800 | true
+  laptop | 1280 | 800 | false
+}
+
+pub fn Device.open_rush(self, number: Int) -> BrowserTab {
+  tab = open_blank_tab()
+  if @has_touch { tab.add_touch_screen() }
+  tab.resize(@width, @height)
+  tab.visit("/")
+  tab.set_frame_rate(5)
+  @press(tab, "Morning rush")
+  type_rush(tab, "{number}")
+  tab
+}
+
+pub fn Device.press(self, tab: BrowserTab, target: Str) {
+  if @has_touch { tab.tap(target) } else { tab.click(target) }
 }
 
 // Where a point of the counter, which is 1200 long, is on the canvas.
@@ -75,9 +95,9 @@ pub fn way(tab: BrowserTab) -> Text {
   if is_plain { "plain" } else { tab.value("Rush number") }
 }
 
-// Tosses all twelve to one spot of Butter Bend, three of the game's seconds apart, and waits for
-// the box. A quarter of a second is a whole number of ticks.
-pub fn toss_steadily(tab: BrowserTab) {
+// Tosses all twelve to one spot of Butter Bend, three of the game's seconds apart. A quarter of a
+// second is a whole number of ticks.
+pub fn empty_tray_steadily(tab: BrowserTab) {
   tab.set_frame_rate(4)
   tab.type("Angle", "-18")
   tab.type("Strength", "36")
@@ -87,6 +107,10 @@ pub fn toss_steadily(tab: BrowserTab) {
     tab.click(css(".toss"))
     wait(1s)
   }
+}
 
+// The same, and then waits for the box.
+pub fn toss_steadily(tab: BrowserTab) {
+  empty_tray_steadily(tab)
   wait(5s)
 }
