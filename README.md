@@ -17,6 +17,8 @@ You choose only an angle and a strength. Point at the oil and click, or drag a f
 - The dotted line shows where a ring would go if it were alone. It isn't alone: rings bump each other, and cold dough leaves a blue patch that slows the others' browning.
 - There are four rivers, and each shows less of the route than the one before. Where the line stops short of the box, its tag is marked "so far".
 
+The box opens a moment after the last ring is boxed or lost, or after the help is closed if that's open by then. Only starting another dozen or going to another river in that moment skips it.
+
 The river stands still while a popup is open, the tab is hidden or you're on another river. The browser keeps each river's best box, with time breaking a tie. A dozen doesn't survive a reload, and a ring in the air counts as floating.
 
 ### Taking back a toss
@@ -37,7 +39,7 @@ The page opens on the plain dozen. "Morning rush", at the top, fries the same tr
 - As it's boxed, a doughnut is graded for each open order by the face that's further from that shade: 100 points within 5, and 2 fewer for each step beyond. Customers refuse less than 70. It goes to the order that gives most, or in a tie the one due first. Doughnuts boxed together are served in tray order.
 - One that nobody takes is spare, which counts as boxed and earns nothing. An order that expires half filled keeps its doughnut and its points. The stars are the plain dozen's, and a rush ends when all twelve are boxed or lost.
 - The baker asks for a toss only until the clock has started, and says who took each doughnut, or why it's spare. When several arrive together, each remark gets a second, or a third of one in fast forward.
-- Entering the rush draws a number, "New orders" draws a different one, and "Start again" repeats it. A typed number counts on Enter or on leaving the field, and anything but a whole number from 1 to 90 is refused. Changing the number or the way of playing asks first if a dozen is under way.
+- Entering the rush draws a number, "New orders" draws a different one, and "Start again" repeats it. A typed number counts on Enter or on leaving the field, and anything but a whole number from 1 to 90 is refused. One that's typed but not entered when the box opens is dropped. Changing the number or the way of playing asks first if a dozen is under way.
 - Each river keeps its own game, and its own way of playing. "On to…" leaves a dozen that's under way there, or a rush that's been chosen, and otherwise starts the kind of game that was just finished.
 - Each river keeps its best finished rush, with its number, apart from its plain record, and its tab shows both. Time, in whole seconds, breaks a tie.
 

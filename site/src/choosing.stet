@@ -32,6 +32,8 @@ pub view RushChooser(number: RushNumber) {
   var is_refused = false
 
   fn enter(text: Str) {
+    // The box takes the focus as it opens, which isn't the player leaving the field.
+    if play.popup == :box { return }
     typed = read_rush_number(text)
     @is_refused = typed is none
     if typed is some(chosen) and chosen != number { play.start(chosen) }

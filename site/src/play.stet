@@ -27,6 +27,9 @@ pub var effects = List<Effect>()
 // What the baker last said about a ring that was boxed, lost or taken back.
 var last_review: Text? = none
 
+// The dozen has ended, and the player has neither seen its box nor moved on.
+var is_box_due = false
+
 // How many seconds the oil has been flowing for.
 pub var time = 0.0
 
@@ -65,7 +68,7 @@ pub fn take_back() {
 pub fn toggle_hurry() { @is_hurrying = not @is_hurrying }
 
 pub fn open(popup: Popup) {
-  present_box.stop()
+  if popup == :box { @is_box_due = false }
   @popup = popup
 }
 
@@ -76,7 +79,7 @@ pub fn close_popup() {
 }
 
 fn switch_to(take game: Game) {
-  present_box.stop()
+  @is_box_due = false
   remark_in_turn.stop()
   @effects.clear()
   @last_review = none
@@ -130,11 +133,11 @@ pub action start(rush_number: RushNumber?) {
 }
 
 // The pause lets the player see the last doughnut arrive.
-action present_box() {
-  restart if running
+task present_box {
+  run while @is_box_due and not @is_paused
 
   await sleep(1200ms)
-  @popup = :box
+  open(:box)
 }
 
 // A rush's doughnuts can arrive together, and the baker has to account for each.
@@ -156,7 +159,7 @@ fn review_done(index: Int) -> Text {
 
 fn finish() {
   records.submit(@course, @game)
-  present_box()
+  @is_box_due = true
 }
 
 fn advance() {
