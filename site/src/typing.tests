@@ -1,6 +1,6 @@
 // Typing a rush's number, or leaving its field by the river, never costs a ring.
-import test_tabs { css, role, wait }
-import ./player { Device, river, tally, toss, way }
+import test_tabs { BrowserTab, css, role, wait }
+import ./player { Device, aim, lose, river, tally, toss, type_rush, way }
 
 with test_tabs
 
@@ -31,4 +31,83 @@ test "before the first toss, that tap starts the rush or is refused, and the clo
     expect tally(tab) == "12 0 0 0" and way(tab) == "7" and tab.count(css("dialog")) == 0
     expect tab.count(role(:alert)) == alerts and tab.texts(css(".clock"))[0] == "25s"
   }
+}
+
+table Gesture | device: Device {
+  click       | :laptop
+  slow_click  | :laptop
+  tap         | :phone
+  finger_drag | :phone
+}
+
+fn Gesture.make(self, tab: BrowserTab) {
+  match self {
+    :click | :tap => @device.press(tab, river())
+    :slow_click => {
+      tab.point_at(river(), 50.0, 50.0)
+      tab.pointer_down()
+      wait(600ms)
+      tab.pointer_up()
+    }
+    :finger_drag => {
+      tab.finger_down(river(), 50.0, 50.0)
+      tab.finger_move(river(), 150.0, 150.0)
+      tab.finger_up()
+    }
+  }
+}
+
+test "any press on the river only leaves the field, whatever it holds, and the next one tosses" {
+  set_time_limit(10m)
+  gesture = each(Gesture.all)
+  lost = each(0, 1)
+  tab = gesture.device.open_rush(45)
+  for text in [none, some("45"), some("7"), some("91"), some("")] {
+    lose(tab, lost)
+    (tally_before, aim_before) = (tally(tab), aim(tab))
+    if text is some(typed) { tab.type("Rush number", typed) } else { tab.click("Rush number") }
+    gesture.make(tab)
+    if text == "7" and lost > 0 {
+      // Space answers the question that has just been asked.
+      expect tab.is_focused("Keep frying")
+      tab.press("space")
+      wait(600ms)
+    }
+
+    expect tally(tab) == tally_before and tab.count(css("dialog")) == 0 and tab.is_focused(river())
+    expect way(tab) == (if text == "7" and lost == 0 { "7" } else { "45" })
+    expect tab.count(role(:alert)) == (if text == "91" or text == "" { 1 } else { 0 })
+
+    // A mouse aims just by passing over the river.
+    if gesture.device.has_touch { expect aim(tab) == aim_before }
+    gesture.make(tab)
+    expect tally(tab) == "{11 - lost} 1 0 {lost}"
+    type_rush(tab, "1")
+    tab.click("Throw it out")
+    type_rush(tab, "45")
+    wait(600ms)
+  }
+}
+
+test "a press on the river can't answer the question that appears under it" {
+  set_time_limit(5m)
+  device = each(Device.all)
+  answer = each("Keep frying", "Throw it out")
+  tab = device.open_rush(45)
+  lose(tab, 1)
+  type_rush(tab, "7")
+  (button, picture) = (tab.bounding_box(answer), tab.bounding_box(river()))
+  tab.press("escape")
+  wait(1s)
+  tab.type("Rush number", "7")
+  (x, y) = (button.x + 15.0 - picture.x, button.y + 15.0 - picture.y)
+  if device.has_touch {
+    tab.finger_down(river(), x, y)
+    tab.finger_up()
+  } else {
+    tab.point_at(river(), x, y)
+    tab.click(river())
+  }
+
+  expect tab.is_visible("Throw out this dozen?") and tally(tab) == "11 0 0 1"
 }
