@@ -39,7 +39,7 @@ The page opens on the plain dozen. "Morning rush", at the top, fries the same tr
 - As it's boxed, a doughnut is graded for each open order by the face that's further from that shade: 100 points within 5, and 2 fewer for each step beyond. Customers refuse less than 70. It goes to the order that gives most, or in a tie the one due first. Doughnuts boxed together are served in tray order.
 - One that nobody takes is spare, which counts as boxed and earns nothing. An order that expires half filled keeps its doughnut and its points. The stars are the plain dozen's, and a rush ends when all twelve are boxed or lost.
 - The baker asks for a toss only until the clock has started, and says who took each doughnut, or why it's spare. When several arrive together, each remark gets a second, or a third of one in fast forward.
-- Entering the rush draws a number, "New orders" draws a different one, and "Start again" repeats it. A typed number counts on Enter or on leaving the field, and anything but a whole number from 1 to 90 is refused. One that's typed but not entered when the box opens is dropped. Changing the number or the way of playing asks first if a dozen is under way.
+- Entering the rush draws a number, "New orders" draws a different one, and "Start again" repeats it. A typed number counts on Enter or on leaving the field, and anything but a whole number from 1 to 90 is refused. One that's typed but not entered when the box opens is dropped. A tap, click or drag on the river that begins in the midst of typing only leaves the field, whatever it holds, and the next one tosses. Changing the number or the way of playing asks first if a dozen is under way.
 - Each river keeps its own game, and its own way of playing. "On to…" leaves a dozen that's under way there, or a rush that's been chosen, and otherwise starts the kind of game that was just finished.
 - Each river keeps its best finished rush, with its number, apart from its plain record, and its tab shows both. Time, in whole seconds, breaks a tie.
 

@@ -2,6 +2,7 @@
 import icons { Icon }
 import ./keys
 import ./play
+import ./pointer
 import ./rules/order { RushNumber, read_rush_number, rush_count }
 
 pub view Ways() {
@@ -43,11 +44,13 @@ pub view RushChooser(number: RushNumber) {
     <label>
       "Rush"
       <input
+        id="rush-number"
         aria-label="Rush number"
         inputmode="numeric"
         autocomplete="off"
         value="{number}"
         on.change={enter(value)}
+        on.blur={pointer.notice_leaving()}
       />
     </label>
     <button on.click={play.start_new_rush()}>"New orders"</button>

@@ -24,6 +24,8 @@ pub view Stage() {
     on.pointermove={pointer.follow(event)}
     on.pointerup={pointer.release(event)}
     on.pointercancel={pointer.cancel()}
+    on.mousedown={pointer.leave_field(event.handle)}
+    on.touchend={pointer.leave_field(event.handle)}
     on.mount={await animate(element)}
   ></canvas>
 }
