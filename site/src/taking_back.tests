@@ -176,3 +176,40 @@ test "taking back the twelfth keeps the dozen open" {
   expect tab.texts(css(".summary b")) == ["100 points"]
   expect tab.has_text(css(".box .best"), "Your best here is 100 in")
 }
+
+test "Space tosses the twelfth again, after the Toss button has tossed it and T has fetched it" {
+  set_time_limit(5m)
+  tab = open_game()
+  keep_exact_time(tab)
+  for _ in 0..11 {
+    launch(tab, bad_angle)
+    wait(250ms)
+  }
+
+  launch(tab, bad_angle)
+  tab.press("t")
+  expect tally(tab) == "1 0 0 11"
+  tab.press("space")
+  expect tally(tab) == "0 1 0 11"
+}
+
+test "Space tosses after T is pressed while the button has the focus" {
+  set_time_limit(120s)
+  tab = open_game()
+  launch(tab, good_angle)
+  tab.press("tab")
+  expect tab.is_focused("Take back")
+  for key in ["t", "space"] { tab.press(key) }
+  expect tally(tab) == "11 1 0 0" and button(tab) == "spent, disabled"
+}
+
+test "Space tosses after the ring is lost while the button has the focus" {
+  set_time_limit(120s)
+  tab = open_game()
+  launch(tab, bad_angle)
+  tab.press("tab")
+  expect tab.is_focused("Take back")
+  wait(1s)
+  tab.press("space")
+  expect tally(tab) == "10 1 0 1" and button(tab) == "1 left"
+}
