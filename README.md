@@ -10,7 +10,7 @@ A bakery's fryer has grown into a river. Lob a dozen rings of raw dough into it,
 
 ## How to play
 
-You choose only an angle and a strength. Point at the oil and click, or drag a finger and let go. The two sliders do the same, and so do the arrow keys with Space. T takes a toss back, F is fast forward, and ? is help. To call off a toss, let go outside the picture or press Escape. For half a second after a click closes a popup, a click on the river tosses nothing, so a double click can't waste a ring.
+You choose only an angle and a strength. Point at the oil and click, or drag a finger and let go. The two sliders do the same, and so do the arrow keys with Space. Space tosses whenever a ring can be tossed, unless a popup is open, or the focus is in the rush's number or on an enabled button that Space presses. T takes a toss back, F is fast forward, and ? is help. To call off a toss, let go outside the picture or press Escape. For half a second after a click closes a popup, a click on the river tosses nothing, so a double click can't waste a ring.
 
 - Each face browns from 0 to 200, and 100 is golden. A face within 5 of that is worth 100 points, and loses 2 for each step beyond. A box earns its stars at 500, 800 and 1050.
 - Pale channels are fast, red pools are hot and slow, and a drain or the counter loses the ring. Minis brown sooner than classics and jumbos later, so each wants its own route.

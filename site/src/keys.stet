@@ -45,7 +45,10 @@ pub fn keep_arrows(event: KeyEvent) {
   if event.key.starts_with("Arrow") { event.stop_propagation() }
 }
 
-// Space presses the button that has the focus, so it mustn't also toss.
+// Space presses the button that has the focus, so it mustn't also toss. Keys still come this way
+// after that button has been disabled, and then Space is the game's.
 pub fn keep_space(event: KeyEvent) {
-  if event.key == " " { event.stop_propagation() }
+  if event.key == " " and not Window.find("button:enabled:focus", "").is_empty() {
+    event.stop_propagation()
+  }
 }
