@@ -1,6 +1,6 @@
 // Everything that a player needs is in the window at once.
 import test_tabs { BoundingBox, BrowserTab, css, open_blank_tab, wait }
-import ./player { open_game, open_rush, river, toss, type_rush }
+import ./player { Device, open_game, open_rush, river, toss, toss_steadily, type_rush }
 import ./rules/course { Course }
 
 with test_tabs
@@ -31,10 +31,15 @@ fn expect_tidy(boxes: [BoundingBox], frame: BoundingBox) {
   }
 }
 
+// Returns the whole window.
+fn resize(tab: BrowserTab, width: Int, height: Int) -> BoundingBox {
+  tab.resize(width, height)
+  BoundingBox { x: 0.0, y: 0.0, width: F64(width), height: F64(height) }
+}
+
 fn expect_to_fit(tab: BrowserTab) {
   for (width, height) in screens {
-    tab.resize(width, height)
-    window = BoundingBox { x: 0.0, y: 0.0, width: F64(width), height: F64(height) }
+    window = resize(tab, width, height)
     expect not tab.overflows_horizontally(css("html"))
     expect_tidy(tab.bounding_boxes(css(parts)), window)
     for nth in 1..=tab.count(css(".orders li")) {
@@ -62,8 +67,7 @@ test "everything fits a touch screen too, where the buttons are larger" {
   tab.click(each("Plain dozen", "Morning rush"))
   expect_to_fit(tab)
   for (width, height) in screens[..] + [(360, 780)] {
-    tab.resize(width, height)
-    window = BoundingBox { x: 0.0, y: 0.0, width: F64(width), height: F64(height) }
+    window = resize(tab, width, height)
     expect_tidy(tab.bounding_boxes(css(".slider, .buttons button, .tally div")), window)
     for button in [".toss", ".take-back"] { expect not tab.overflows_horizontally(css(button)) }
   }
@@ -103,4 +107,28 @@ test "a rush fits too, when it's new and when it's busy" {
   expect tab.count(css(".rush-record", text: "Rush 88: 1200")) == 4
   expect tab.texts(css(".clock"))[..3] == ["Gone", "2s!", "Served"]
   expect_to_fit(tab)
+}
+
+// Each match is whole, in the window and in the box, and clear of the score and the buttons.
+fn expect_in_box(tab: BrowserTab, selector: Str, window: BoundingBox) {
+  box = tab.bounding_box(css(".box"))
+  expect is_within(box, window)
+  expect_tidy(tab.bounding_boxes(css(".summary, .box button, {selector}")), box)
+  expect_tidy(tab.bounding_boxes(css(selector)), tab.bounding_box(css(".box ol")))
+}
+
+test "a finished rush's score and buttons show on every phone, and its twelfth can be seen" {
+  set_time_limit(5m)
+  tab = Device.phone.open_rush(45)
+  toss_steadily(tab)
+  expect tab.texts(css(".box button")) == ["Fry another dozen", "On to Cruller Creek"]
+  expect_in_box(tab, ".box li", resize(tab, 390, 800))
+  for (width, height) in [(800, 380), (375, 667), (360, 780)] {
+    tab.press("escape")
+    window = resize(tab, width, height)
+    tab.tap("Open the box")
+    expect_in_box(tab, ".box li:first-child", window)
+    tab.scroll_by(css(".box ol"), 0.0, 1000.0)
+    expect_in_box(tab, ".box li:last-child", window)
+  }
 }
