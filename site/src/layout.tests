@@ -109,12 +109,18 @@ test "a rush fits too, when it's new and when it's busy" {
   expect_to_fit(tab)
 }
 
+// The doughnuts show inside a border of 5 pixels, and scroll only by whole ones.
+fn inside_of_box(tab: BrowserTab) -> BoundingBox {
+  list = tab.bounding_box(css(".box ol"))
+  BoundingBox { ..list, y: list.y + 4.0, height: list.height - 8.0 }
+}
+
 // Each match is whole, in the window and in the box, and clear of the score and the buttons.
 fn expect_in_box(tab: BrowserTab, selector: Str, window: BoundingBox) {
   box = tab.bounding_box(css(".box"))
   expect is_within(box, window)
   expect_tidy(tab.bounding_boxes(css(".summary, .box button, {selector}")), box)
-  expect_tidy(tab.bounding_boxes(css(selector)), tab.bounding_box(css(".box ol")))
+  expect_tidy(tab.bounding_boxes(css(selector)), inside_of_box(tab))
 }
 
 test "a finished rush's score and buttons show on every phone, and its twelfth can be seen" {
@@ -131,4 +137,55 @@ test "a finished rush's score and buttons show on every phone, and its twelfth c
     tab.scroll_by(css(".box ol"), 0.0, 1000.0)
     expect_in_box(tab, ".box li:last-child", window)
   }
+}
+
+table Screen        | width: Int | height: Int | shows_whole_box: Bool {
+  laptop            | 1280       | 800         | true
+  tall_phone        | 390        | 800         | true
+  phone_on_its_side | 800        | 380         | false
+  short_phone       | 375        | 667         | false
+  narrow_phone      | 360        | 780         | false
+}
+
+fn expect_box_to_fit(tab: BrowserTab) {
+  for screen in Screen.all {
+    window = resize(tab, screen.width, screen.height)
+    expect not tab.overflows_horizontally(css(".box, .box ol, .box li, .box button"))
+    if screen.shows_whole_box { expect_in_box(tab, ".box li", window) }
+    for nth in 1..=12 {
+      portion = ".box li:nth-child({nth})"
+      (list, place) = (inside_of_box(tab), tab.bounding_box(css(portion)))
+      off_center = place.y + place.height / 2.0 - (list.y + list.height / 2.0)
+      if not is_within(place, list) { tab.scroll_by(css(".box ol"), 0.0, off_center) }
+      expect_in_box(tab, portion, window)
+    }
+  }
+}
+
+test "any box keeps its score and buttons in view on every screen, and can show each doughnut" {
+  set_time_limit(10m)
+  device = each(Device.all)
+
+  // This rush's praise takes two lines on a phone.
+  tab = device.open_rush(26)
+  is_plain = each(false, true)
+  if is_plain { tab.click("Plain dozen") }
+  tab.click("Open the box")
+  expect_box_to_fit(tab)
+  tab.press("escape")
+  wait(1s)
+  toss_steadily(tab)
+  expect tab.count(css(".box button")) == 2
+  expect is_plain or tab.is_visible("Good enough for the staff room")
+  expect_box_to_fit(tab)
+}
+
+test "the keyboard can scroll the doughnuts too" {
+  set_time_limit(120s)
+  tab = open_game()
+  window = resize(tab, 375, 600)
+  tab.click("Open the box")
+  expect not is_within(tab.bounding_box(css(".box li:last-child")), inside_of_box(tab))
+  for key in ["tab", "end"] { tab.press(key) }
+  expect_in_box(tab, ".box li:last-child", window)
 }
