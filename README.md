@@ -43,7 +43,11 @@ The page opens on the plain dozen. "Morning rush", at the top, fries the same tr
 - Each river keeps its own game, and its own way of playing. "On to…" leaves a dozen that's under way there, or a rush that's been chosen, and otherwise starts the kind of game that was just finished.
 - Each river keeps its best finished rush, with its number, apart from its plain record, and its tab shows both. Time, in whole seconds, breaks a tie.
 
+### Screen sizes
+
 The river, the orders, the advice, the buttons and the tally fit without scrolling at 1280x800, 390x800 and 800x380. The river's words are at least as large at 800x380 as at 390x800.
+
+The box shows its score, all twelve doughnuts and its buttons without scrolling at 1280x800 and 390x800. At 800x380, 375x667 and 360x780 the doughnuts may scroll, while the score and the buttons stay in view.
 
 ## The rules
 
