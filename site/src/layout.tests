@@ -73,6 +73,17 @@ test "everything fits a touch screen too, where the buttons are larger" {
   }
 }
 
+test "on two common phones the buttons and the tally show, and no customer covers the baker" {
+  set_time_limit(120s)
+  tab = Device.phone.open_rush(45)
+  (width, height) = each((375, 667), (360, 780))
+  window = resize(tab, width, height)
+  expect tab.texts(css(".orders li")).size == 6
+  expect_tidy(tab.bounding_boxes(css(".orders li, .advice, .toss, .take-back, .tally")), window)
+  tab.tap("Plain dozen")
+  expect_tidy(tab.bounding_boxes(css(".advice, .toss, .take-back, .tally")), window)
+}
+
 test "the whole help shows on a laptop" {
   set_time_limit(120s)
   tab = open_game()
