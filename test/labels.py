@@ -35,7 +35,7 @@ async function pointAlongEdges() {
 """
 
 with open_game(HELPERS) as tab:
-    for width, height in [(900, 600), (390, 800), (800, 380)]:
+    for width, height in [(900, 600), (390, 800), (800, 380), (375, 667), (360, 780)]:
         tab.resize(width, height)
         for river in range(4):
             tab.evaluate(f"document.querySelectorAll('[role=tab]')[{river}].click()")

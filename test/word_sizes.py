@@ -1,5 +1,7 @@
 #!/usr/bin/env python3
-"""The river's words are as large on a phone that's on its side as on one that's upright."""
+"""The river's words are legible on every phone, and as large on its side as upright."""
+import itertools
+
 from support.chromium import open_game
 
 HELPERS = """
@@ -31,7 +33,9 @@ def measure(tab, width, height, pixel_ratio):
 with open_game(HELPERS) as tab:
     tab.slide("Angle", -18)
     tab.slide("Strength", 36)
-    for way in ["Plain dozen", "Morning rush"]:
+    for has_touch, way in itertools.product([True, False], ["Plain dozen", "Morning rush"]):
+        tab.call("Emulation.setTouchEmulationEnabled", enabled=has_touch)
+        assert tab.evaluate("matchMedia('(pointer: coarse)').matches") == has_touch
         tab.click(f'[aria-label="{way}"]')
         for pixel_ratio in [1, 3]:
             upright = measure(tab, 390, 800, pixel_ratio)
@@ -39,6 +43,9 @@ with open_game(HELPERS) as tab:
             assert set(upright) == set(sideways) == {"105", "100", "Ramp", "Fast", "Hot"}, upright
             assert all(sideways[word] >= upright[word] for word in upright), (sideways, upright)
             assert upright["105"] > 7.5, upright
+            for width, height in [(375, 667), (360, 780)]:
+                small = measure(tab, width, height, pixel_ratio)
+                assert set(small) == set(upright) and small["105"] > 7.5, (width, height, small)
 
     # A laptop's words aren't enlarged: a tag's are 13 of the counter's 1200 units.
     laptop = measure(tab, 1280, 800, 1)

@@ -1,11 +1,17 @@
 // Everything that a player needs is in the window at once.
 import test_tabs { BoundingBox, BrowserTab, css, open_blank_tab, wait }
-import ./player { Device, open_game, open_rush, river, toss, toss_steadily, type_rush }
+import ./player { Device, open_game, river, toss, toss_steadily, type_rush }
 import ./rules/course { Course }
 
 with test_tabs
 
-const screens = [(1280, 800), (390, 800), (800, 380)]
+table Screen        | width: Int | height: Int | shows_whole_box: Bool {
+  laptop            | 1280       | 800         | true
+  tall_phone        | 390        | 800         | true
+  phone_on_its_side | 800        | 380         | false
+  short_phone       | 375        | 667         | false
+  narrow_phone      | 360        | 780         | false
+}
 
 const parts = "h1, [role=tab], .ways, .chooser > *, .orders li, .extras button, #river, "
   + ".advice, .slider, .buttons button, .tally div"
@@ -38,9 +44,9 @@ fn resize(tab: BrowserTab, width: Int, height: Int) -> BoundingBox {
 }
 
 fn expect_to_fit(tab: BrowserTab) {
-  for (width, height) in screens {
-    window = resize(tab, width, height)
-    expect not tab.overflows_horizontally(css("html"))
+  for screen in Screen.all {
+    window = resize(tab, screen.width, screen.height)
+    expect not tab.overflows_horizontally(css("html, .toss, .take-back"))
     expect_tidy(tab.bounding_boxes(css(parts)), window)
     for nth in 1..=tab.count(css(".orders li")) {
       card = ".orders li:nth-child({nth})"
@@ -50,7 +56,7 @@ fn expect_to_fit(tab: BrowserTab) {
 
     // The river isn't made to fit by shrinking it away.
     picture = tab.bounding_box(river())
-    expect max(picture.width, picture.height) > 0.55 * F64(max(width, height))
+    expect max(picture.width, picture.height) > 0.55 * max(window.width, window.height)
   }
 }
 
@@ -66,11 +72,6 @@ test "everything fits a touch screen too, where the buttons are larger" {
   tab.visit("/")
   tab.click(each("Plain dozen", "Morning rush"))
   expect_to_fit(tab)
-  for (width, height) in screens[..] + [(360, 780)] {
-    window = resize(tab, width, height)
-    expect_tidy(tab.bounding_boxes(css(".slider, .buttons button, .tally div")), window)
-    for button in [".toss", ".take-back"] { expect not tab.overflows_horizontally(css(button)) }
-  }
 }
 
 test "on two common phones the buttons and the tally show, and no customer covers the baker" {
@@ -106,7 +107,7 @@ fn for_every_river(record: Str) -> Text {
 
 test "a rush fits too, when it's new and when it's busy" {
   set_time_limit(120s)
-  tab = open_rush(1)
+  tab = each(Device.all).open_rush(1)
   expect_to_fit(tab)
   tab.click("Fast forward")
   for _ in 0..3 { toss(tab, -18.0, 36.0) }
@@ -117,6 +118,11 @@ test "a rush fits too, when it's new and when it's busy" {
   tab.store(:local, "rush_records", for_every_river(`{"number":88,"box":` + box + `}`))
   expect tab.count(css(".rush-record", text: "Rush 88: 1200")) == 4
   expect tab.texts(css(".clock"))[..3] == ["Gone", "2s!", "Served"]
+  expect_to_fit(tab)
+
+  // Starting again brings back the baker's longest words in a rush, beside all those records.
+  tab.click("Start again")
+  tab.click("Throw it out")
   expect_to_fit(tab)
 }
 
@@ -148,14 +154,6 @@ test "a finished rush's score and buttons show on every phone, and its twelfth c
     tab.scroll_by(css(".box ol"), 0.0, 1000.0)
     expect_in_box(tab, ".box li:last-child", window)
   }
-}
-
-table Screen        | width: Int | height: Int | shows_whole_box: Bool {
-  laptop            | 1280       | 800         | true
-  tall_phone        | 390        | 800         | true
-  phone_on_its_side | 800        | 380         | false
-  short_phone       | 375        | 667         | false
-  narrow_phone      | 360        | 780         | false
 }
 
 fn expect_box_to_fit(tab: BrowserTab) {
