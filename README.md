@@ -45,7 +45,7 @@ The page opens on the plain dozen. "Morning rush", at the top, fries the same tr
 
 ### Screen sizes
 
-The river, the orders, the advice, the buttons and the tally fit without scrolling at 1280x800, 390x800 and 800x380. The river's words are at least as large at 800x380 as at 390x800.
+The river, the orders, the advice, the buttons and the tally fit, with no scrolling and nothing covered, at five sizes: 1280x800, 390x800, 800x380, 375x667 and 360x780. The river's words don't shrink with it on the smaller phones, and are at least as large at 800x380 as at 390x800.
 
 The box shows its score, all twelve doughnuts and its buttons without scrolling at 1280x800 and 390x800. At 800x380, 375x667 and 360x780 the doughnuts may scroll, while the score and the buttons stay in view.
 
@@ -87,7 +87,7 @@ These are **only tested**:
 - That a rush fries just as a plain dozen does. Random rushes are played beside a plain dozen, and a model with its own figures checks who takes each doughnut, or why it's spare.
 - That a dozen with no take-back plays and scores as it did before there was one. The examples kept their figures.
 - That a lone ring ends as its forecast says, even after a take-back, and that each river shows less of it.
-- The page: its controls, the baker's remarks, its pauses, choosing a rush, the customers, the figures and colors that it shows, its fit at the three sizes, with a mouse or a touch screen, and saving the records, even from two tabs.
+- The page: its controls, the baker's remarks, its pauses, choosing a rush, the customers, the figures and colors that it shows, its fit and the box's at the five sizes, with a mouse or a touch screen, and saving the records, even from two tabs.
 - That no word on the river is cut off or too small on a phone, that only an unfinished route's tag says "so far", that a rush's words there give the points that were earned, that the pictures come back if the browser loses its GPU, and that Mute silences everything. A page test can't see these, so the scripts in test/ drive the built site.
 
 The tests run the code for the sounds, the sprays and the customers' faces, but nothing checks what they sound or look like.

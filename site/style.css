@@ -131,20 +131,33 @@ button.icon[aria-pressed="true"] { color: var(--night); background: var(--gold) 
   [role="tab"] { flex: 1; padding-inline: 0 }
 }
 
-/* The canvas turns the counter on its side whenever it's taller than it's wide. */
+/* The canvas turns the counter on its side whenever it's taller than it's wide. Its row is never
+   shorter than the orders beside it. */
 @media (orientation: portrait) and (max-width: 700px) {
-  main { grid-template-rows: auto minmax(440px, calc(var(--width) * 1200 / 680)) auto auto }
+  main { grid-template-rows: auto minmax(min-content, calc(var(--width) * 1200 / 680)) auto auto }
 
   main.rush {
     grid-template:
       "header header" auto
       "chooser chooser" auto
-      "river orders" minmax(440px, calc(var(--width) * 1200 / 680))
+      "river orders" minmax(min-content, calc(var(--width) * 1200 / 680))
       "advice advice" auto
       "controls controls" auto / minmax(0, 1fr) 96px;
   }
 
+  [role="tabpanel"] { min-height: 340px }
   #river { width: min(100cqw, 100cqh * 680 / 1200); aspect-ratio: 680 / 1200 }
+}
+
+/* A shorter phone closes up its gaps. */
+@media (orientation: portrait) and (max-width: 700px) and (max-height: 799px) {
+  main { --width: calc(100vw - 16px); gap: 3px; padding: 3px 0 }
+  main > header { row-gap: 0 }
+}
+
+/* On a shorter one still, the river leaves room beside it for orders that are wide and low. */
+@media (orientation: portrait) and (max-width: 700px) and (max-height: 769px) {
+  main.rush { grid-template-columns: minmax(0, 1fr) 134px }
 }
 
 /* A phone on its side has no height to spare, so the controls go beside the river. */

@@ -56,15 +56,20 @@
   .toss { min-width: 7.5rem; padding-inline: 4px }
 }
 
-@media (orientation: landscape) and (max-height: 520px) {
-  .controls { gap: 2px 12px; align-content: space-evenly }
+@media (orientation: portrait) and (max-width: 700px) and (max-height: 799px),
+  (orientation: landscape) and (max-height: 520px) {
+  .controls { gap: 2px 12px }
   .slider { font-size: 0.78rem }
+  .tally dt { font-size: 0.66rem }
+  .tally dd { font-size: 1.05rem }
+}
+
+@media (orientation: landscape) and (max-height: 520px) {
+  .controls { align-content: space-evenly }
   .buttons, .tally { flex: 1 1 100%; gap: 4px }
   .buttons { justify-content: center }
   :global(main:not(.rush)) .buttons { flex-wrap: wrap }
   .toss { min-width: 6.75rem; padding-inline: 4px; font-size: 0.875rem }
   .take-back { padding-inline: 4px; font-size: 0.75rem }
-  .tally dt { font-size: 0.66rem }
-  .tally dd { font-size: 1.05rem }
   .tally .score { min-width: 3.5rem; padding-left: 6px }
 }

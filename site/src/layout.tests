@@ -154,6 +154,11 @@ test "a finished rush's score and buttons show on every phone, and its twelfth c
     tab.scroll_by(css(".box ol"), 0.0, 1000.0)
     expect_in_box(tab, ".box li:last-child", window)
   }
+
+  // Behind the box, the longest name is beside the longest mood.
+  tab.press("escape")
+  expect tab.has_text(css(".orders .served"), "Hops")
+  expect_to_fit(tab)
 }
 
 fn expect_box_to_fit(tab: BrowserTab) {

@@ -64,6 +64,15 @@ i { width: 14px; height: 14px; border: 1px dashed #9c8873; border-radius: 50% }
   li { grid-template-columns: 39px minmax(0, 1fr) }
 }
 
+@media (orientation: portrait) and (max-width: 700px) and (max-height: 769px) {
+  li {
+    grid-template:
+      "portrait name clock" auto
+      "portrait shade shade" auto
+      "portrait plates plates" auto / 36px auto auto;
+  }
+}
+
 @media (orientation: landscape) and (max-height: 520px) {
   .orders { grid-template-columns: repeat(3, minmax(0, 1fr)) }
 }

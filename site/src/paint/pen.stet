@@ -7,6 +7,9 @@ import ../rules/vector { Vector }
 // That keeps them a little larger than on an upright phone.
 const legible_width = 840.0
 
+// On a tall canvas they're half as large again, and stop shrinking below this height.
+const legible_height = 467.0
+
 pub type Pen = CanvasRenderingContext2D
 
 pub data Rectangle { x: F64, y: F64, width: F64, height: F64 }
@@ -91,7 +94,8 @@ pub fn upright(pen: Pen, origin: Vector, draw: fn()) {
   placed(pen, origin, 0.0, () => {
     if pen.canvas.height > pen.canvas.width {
       pen.rotate(pi / 2.0)
-      pen.scale(1.5, 1.5)
+      growth = 1.5 * max(legible_height / F64(pen.canvas.client_height), 1.0)
+      pen.scale(growth, growth)
     } else {
       growth = max(legible_width / F64(pen.canvas.client_width), 1.0)
       pen.scale(growth, growth)
