@@ -39,7 +39,7 @@ The page opens on the plain dozen. "Morning rush", at the top, fries the same tr
 - As it's boxed, a doughnut is graded for each open order by the face that's further from that shade: 100 points within 5, and 2 fewer for each step beyond. Customers refuse less than 70. It goes to the order that gives most, or in a tie the one due first. Doughnuts boxed together are served in tray order.
 - One that nobody takes is spare, which counts as boxed and earns nothing. An order that expires half filled keeps its doughnut and its points. The stars are the plain dozen's, and a rush ends when all twelve are boxed or lost.
 - The baker asks for a toss only until the clock has started, and says who took each doughnut, or why it's spare. When several arrive together, each remark gets a second, or a third of one in fast forward.
-- Entering the rush draws a number, "New orders" draws a different one, and "Start again" repeats it. A typed number counts on Enter or on leaving the field, and anything but a whole number from 1 to 90 is refused. One that's typed but not entered when the box opens is dropped. A tap, click or drag on the river that begins in the midst of typing only leaves the field, whatever it holds, and the next one tosses. Changing the number or the way of playing asks first if a dozen is under way.
+- Entering the rush draws a number, "New orders" draws a different one, and "Start again" repeats it. A typed number counts on Enter or on leaving the field, and anything but a whole number from 1 to 90 is refused. One that's typed but not entered when the box opens is dropped, even if the player has just gone to another tab. A tap, click or drag on the river that begins in the midst of typing only leaves the field, whatever it holds, and the next one tosses. Changing the number or the way of playing asks first if a dozen is under way.
 - Each river keeps its own game, and its own way of playing. "On to…" leaves a dozen that's under way there, or a rush that's been chosen, and otherwise starts the kind of game that was just finished.
 - Each river keeps its best finished rush, with its number, apart from its plain record, and its tab shows both. Time, in whole seconds, breaks a tie.
 
@@ -87,8 +87,8 @@ These are **only tested**:
 - That a rush fries just as a plain dozen does. Random rushes are played beside a plain dozen, and a model with its own figures checks who takes each doughnut, or why it's spare.
 - That a dozen with no take-back plays and scores as it did before there was one. The examples kept their figures.
 - That a lone ring ends as its forecast says, even after a take-back, and that each river shows less of it.
-- The page: its controls, the baker's remarks, its pauses, choosing a rush, the customers, the figures and colors that it shows, its fit and the box's at the five sizes, with a mouse or a touch screen, and saving the records, even from two tabs.
-- That no word on the river is cut off or too small on a phone, that only an unfinished route's tag says "so far", that a rush's words there give the points that were earned, that the pictures come back if the browser loses its GPU, and that Mute silences everything. A page test can't see these, so the scripts in test/ drive the built site.
+- The page: its controls, the baker's remarks, its pauses, that a finished box opens, that leaving the number's field costs no ring, that Space tosses wherever the focus is, choosing a rush, the customers, the figures and colors that it shows, its fit and the box's at the five sizes, with a mouse or a touch screen, and saving the records, even from two tabs.
+- That no word on the river is cut off or too small on a phone, that only an unfinished route's tag says "so far", that a rush's words there give the points that were earned, that the pictures come back if the browser loses its GPU, that going to another tab doesn't lose a finished box, and that Mute silences everything. A page test can't see these, so the scripts in test/ drive the built site.
 
 The tests run the code for the sounds, the sprays and the customers' faces, but nothing checks what they sound or look like.
 

@@ -1,4 +1,5 @@
 // Choosing between the plain dozen and the rush, and among the rushes.
+import browser
 import icons { Icon }
 import ./keys
 import ./play
@@ -33,8 +34,9 @@ pub view RushChooser(number: RushNumber) {
   var is_refused = false
 
   fn enter(text: Str) {
-    // The box takes the focus as it opens, which isn't the player leaving the field.
-    if play.popup == :box { return }
+    // The box can take the focus, and so can another tab or window just before the box opens.
+    // Neither is the player's choice to move on, so the number is dropped.
+    if play.popup == :box or (play.is_box_due and not document.has_focus()) { return }
     typed = read_rush_number(text)
     @is_refused = typed is none
     if typed is some(chosen) and chosen != number { play.start(chosen) }

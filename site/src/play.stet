@@ -28,7 +28,7 @@ pub var effects = List<Effect>()
 var last_review: Text? = none
 
 // The dozen has ended, and the player has neither seen its box nor moved on.
-var is_box_due = false
+pub var is_box_due = false
 
 // How many seconds the oil has been flowing for.
 pub var time = 0.0
