@@ -11,8 +11,8 @@ pub fn open_game() -> BrowserTab {
 }
 
 pub table Device | width: Int | height: Int | has_touch: Bool {
-  phone | 390 | 800 | true
-  laptop | 1280 | 800 | false
+  phone          | 390        | 800         | true
+  laptop         | 1280       | 800         | false
 }
 
 pub fn Device.open_rush(self, number: Int) -> BrowserTab {
