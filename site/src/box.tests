@@ -194,3 +194,39 @@ test "a finished rush's box gives each doughnut's order and points, or says that
   tab.click("Fry another dozen")
   expect way(tab) == "45" and tally(tab) == "12 0 0 0"
 }
+
+test "a route for each cut earns three stars, and there's no next star to mention" {
+  set_time_limit(5m)
+  tab = open_game()
+  tab.set_frame_rate(4)
+  wait(1s)
+  for _ in 0..12 {
+    match tab.texts(css(".toss"))[0] {
+      "Toss a mini" => toss(tab, -19.5, 74.0)
+      "Toss a jumbo" => toss(tab, -43.0, 17.0)
+      else => toss(tab, -17.0, 38.0)
+    }
+
+    wait(2800ms)
+  }
+
+  wait(11s)
+  expect tab.texts(css(".box li", showing: "Jumbo"))
+    == [7, 8, 11].map(number => "{number}. Jumbo 93 97 Golden +96")
+  expect tab.count(css(".verdict", text: "Golden +100")) == 9
+  expect tab.texts(css(".rating")) == ["★★★"]
+  expect tab.texts(css(".box h2")) == ["There's a queue round the block"]
+  expect tab.texts(css(".summary")) == ["1,188 points in 57 seconds."]
+}
+
+test "the last river's box offers only another dozen there" {
+  set_time_limit(120s)
+  tab = open_game()
+  tab.click(river_tab("Glaze Canyon"))
+  lose(tab, 12)
+  wait(2s)
+  expect tab.texts(css(".box button")) == ["Fry another dozen"]
+  tab.click("Fry another dozen")
+  expect tab.attribute(river_tab("Glaze Canyon"), "aria-selected") == "true"
+  expect tally(tab) == "12 0 0 0"
+}

@@ -104,3 +104,32 @@ test "a finished rush leads on to a rush on the next river" {
   tab.click("On to Cruller Creek")
   expect way(tab) != "plain" and tally(tab) == "12 0 0 0"
 }
+
+test "a plain dozen leads on to a rush that's been chosen there, unless that one is finished" {
+  set_time_limit(5m)
+  (lost, way_after) = each((0, "7"), (12, "plain"))
+  tab = open_game()
+  tab.click(river_tab("Cruller Creek"))
+  tab.click("Morning rush")
+  type_rush(tab, "7")
+  lose(tab, lost)
+  tab.click(river_tab("Butter Bend"))
+  lose(tab, 12)
+  wait(2s)
+  tab.click("On to Cruller Creek")
+  expect tab.attribute(river_tab("Cruller Creek"), "aria-selected") == "true"
+  expect way(tab) == way_after and tally(tab) == "12 0 0 0"
+}
+
+test "zeros in front of a number make no difference" {
+  set_time_limit(120s)
+  tab = open_rush(45)
+  lose(tab, 1)
+  type_rush(tab, "045")
+  expect tab.count(css("dialog")) == 0 and tab.texts(role(:alert)) == []
+  expect way(tab) == "45" and tally(tab) == "11 0 0 1"
+  type_rush(tab, "007")
+  expect tab.is_visible("Throw out this dozen?")
+  tab.click("Throw it out")
+  expect way(tab) == "7" and tally(tab) == "12 0 0 0"
+}

@@ -1,5 +1,5 @@
 import test_tabs { css, wait }
-import ./player { color_at, is_dough, is_tile, open_game, tally, toss }
+import ./player { aim, color_at, is_dough, is_tile, open_game, river_tab, tally, toss }
 
 with test_tabs
 
@@ -43,4 +43,17 @@ test "fast forward gets a ring to the box sooner, until it's turned off" {
   tab.press("f")
   toss(tab, 30.0, 33.0)
   expect tally(tab) == "10 1 1 0"
+}
+
+test "another river or a new dozen ends fast forward, the help doesn't, and the aim stays put" {
+  set_time_limit(120s)
+  tab = open_game()
+  tab.type("Angle", "-18")
+  tab.type("Strength", "36")
+  for ending in [river_tab("Cruller Creek"), "Start again"] {
+    for button in ["Fast forward", "How to play", "Back to the fryer"] { tab.click(button) }
+    expect tab.attribute("Fast forward", "aria-pressed") == "true" and aim(tab) == "-18.0° 36.0"
+    tab.click(ending)
+    expect tab.attribute("Fast forward", "aria-pressed") == "false" and aim(tab) == "-18.0° 36.0"
+  }
 }

@@ -1,7 +1,7 @@
 // A finished box is always shown, unless the player chooses to move on first.
 import test_tabs { BrowserTab, css, role, wait }
 import ./player {
-  Device, empty_tray_steadily, lose, open_rush, river, river_tab, tally, type_rush, way,
+  Device, empty_tray_steadily, lose, open_game, open_rush, river, river_tab, tally, type_rush, way,
 }
 
 with test_tabs
@@ -71,4 +71,29 @@ test "whatever the player does just before or after the last ring lands, the box
   wait(2s)
   expect tab.count(css("dialog")) == 0 and tab.texts(role(:alert)) == []
   expect tally(tab) == "0 0 0 12" and way(tab) == "45"
+}
+
+test "going to another river before the box opens skips it for good, but keeps its record" {
+  set_time_limit(120s)
+  tab = open_game()
+  lose(tab, 12)
+  tab.click(river_tab("Cruller Creek"))
+  wait(2s)
+  expect tab.count(css("dialog")) == 0
+  expect tab.texts(river_tab("Butter Bend")) == ["Butter Bend ☆☆☆ 0"]
+  tab.click(river_tab("Butter Bend"))
+  wait(2s)
+  expect tally(tab) == "0 0 0 12" and tab.count(css("dialog")) == 0
+  tab.click("Open the box")
+  expect tab.is_visible("One for the pigeons")
+}
+
+test "entering a new number before the box opens skips it without asking, but keeps its record" {
+  set_time_limit(120s)
+  tab = open_rush(45)
+  lose(tab, 12)
+  type_rush(tab, "7")
+  wait(2s)
+  expect way(tab) == "7" and tally(tab) == "12 0 0 0" and tab.count(css("dialog")) == 0
+  expect tab.texts(css(".rush-record")) == ["Rush 45: 0"]
 }

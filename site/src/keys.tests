@@ -1,5 +1,5 @@
 import test_tabs { css, wait }
-import ./player { aim, lose, open_game, open_rush, tally }
+import ./player { aim, lose, open_game, open_rush, river, tally }
 
 with test_tabs
 
@@ -10,6 +10,17 @@ test "the arrows aim, and go on while they're held" {
   tab.key_down("up")
   for _ in 0..3 { tab.key_repeat("up") }
   expect aim(tab) == "-21.0° 41.0"
+}
+
+test "the arrows stop at the widest angle and the full strength" {
+  tab = open_game()
+  tab.type("Angle", "-74.5")
+  tab.type("Strength", "99.5")
+  tab.focus(river())
+  for key in ["left", "left", "up", "up"] { tab.press(key) }
+  expect aim(tab) == "-75.0° 100.0"
+  for key in ["right", "down"] { tab.press(key) }
+  expect aim(tab) == "-74.0° 99.0"
 }
 
 test "holding Space tosses just one" {
