@@ -18,19 +18,6 @@ button[aria-pressed="false"] :global(svg) { color: var(--icing) }
 .short { display: none }
 
 .chooser { grid-area: chooser; display: grid; gap: 3px; align-content: center; width: 7.6rem }
-label { display: flex; flex: none; gap: 6px; align-items: center; font-size: 0.85rem }
-
-input {
-  flex: 1;
-  width: 2.4rem;
-  min-height: 28px;
-  height: 28px;
-  padding: 0 2px;
-  font-weight: bold;
-  text-align: center;
-  color: var(--gold);
-}
-
 p { margin: 0; font-size: 0.68rem; line-height: 1.1; color: #ffab9f }
 
 @media (max-width: 799px) {
@@ -41,6 +28,6 @@ p { margin: 0; font-size: 0.68rem; line-height: 1.1; color: #ffab9f }
 @media (orientation: portrait) and (max-width: 700px),
   (orientation: landscape) and (max-height: 520px) {
   .chooser { display: flex; gap: 5px; align-items: center; width: auto }
-  label, button { font-size: 0.75rem }
-  button { flex: none; padding: 0 8px }
+  .chooser :global(label) { font-size: 0.75rem }
+  button { flex: none; padding: 0 8px; font-size: 0.75rem }
 }

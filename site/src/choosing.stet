@@ -1,10 +1,9 @@
 // Choosing between the plain dozen and the rush, and among the rushes.
-import browser
 import icons { Icon }
 import ./keys
 import ./play
-import ./pointer
 import ./rules/order { RushNumber, read_rush_number, rush_count }
+import ./typing { NumberField }
 
 pub view Ways() {
   live is_rush = play.rush_number is not none
@@ -34,27 +33,13 @@ pub view RushChooser(number: RushNumber) {
   var is_refused = false
 
   fn enter(text: Str) {
-    // The box can take the focus, and so can another tab or window just before the box opens.
-    // Neither is the player's choice to move on, so the number is dropped.
-    if play.popup == :box or (play.is_box_due and not document.has_focus()) { return }
     typed = read_rush_number(text)
     @is_refused = typed is none
     if typed is some(chosen) and chosen != number { play.start(chosen) }
   }
 
   <div class="chooser" on.keydown={keys.keep_space(event)}>
-    <label>
-      "Rush"
-      <input
-        id="rush-number"
-        aria-label="Rush number"
-        inputmode="numeric"
-        autocomplete="off"
-        value="{number}"
-        on.change={enter(value)}
-        on.blur={pointer.notice_leaving()}
-      />
-    </label>
+    <NumberField number={number} on.enter={enter(value)}/>
     <button on.click={play.start_new_rush()}>"New orders"</button>
     if @is_refused {
       <p role="alert">"Type a whole number from 1 to {rush_count}."</p>

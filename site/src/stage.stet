@@ -10,6 +10,7 @@ import ./paint/guide
 import ./paint/surface { Surface }
 import ./play
 import ./pointer
+import ./typing
 
 // Beyond this, more pixels cost frames and don't look any sharper.
 const finest_pixel_ratio = 2.0
@@ -24,8 +25,8 @@ pub view Stage() {
     on.pointermove={pointer.follow(event)}
     on.pointerup={pointer.release(event)}
     on.pointercancel={pointer.cancel()}
-    on.mousedown={pointer.leave_field(event.handle)}
-    on.touchend={pointer.leave_field(event.handle)}
+    on.mousedown={typing.finish_leaving(event.handle)}
+    on.touchend={typing.finish_leaving(event.handle)}
     on.mount={await animate(element)}
   ></canvas>
 }

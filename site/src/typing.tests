@@ -111,3 +111,13 @@ test "a press on the river can't answer the question that appears under it" {
 
   expect tab.is_visible("Throw out this dozen?") and tally(tab) == "11 0 0 1"
 }
+
+test "once Tab has left the field, the very next press on the river tosses" {
+  set_time_limit(120s)
+  device = each(Device.all)
+  tab = device.open_rush(45)
+  tab.type("Rush number", "91")
+  tab.press("tab")
+  device.press(tab, river())
+  expect tally(tab) == "11 1 0 0" and tab.count(role(:alert)) == 1
+}
