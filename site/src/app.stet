@@ -9,6 +9,7 @@ import ./help { Help }
 import ./keys
 import ./orders { Orders }
 import ./play
+import ./popups
 import ./records
 import ./rivers { RiverTabs }
 import ./sound
@@ -32,8 +33,8 @@ view Page() {
     <tabs.Panel id="rivers"><Stage/></tabs.Panel>
     <p class="advice" role="status"><Icon name={icons.chef_hat}/>{play.remark}</p>
     <Controls/>
-    if play.popup == :box { <OpenBox/> }
-    if play.popup == :help { <Help/> }
+    if popups.shown == :box { <OpenBox/> }
+    if popups.shown == :help { <Help/> }
     <dialog.ConfirmDialog/>
     <tooltips.Tooltips/>
   </main>
@@ -44,7 +45,7 @@ view Extras() {
     <IconButton label={if sound.is_muted { "Unmute" } else { "Mute" }} on.click={sound.toggle()}>
       <Icon name={if sound.is_muted { icons.volume_x } else { icons.volume_2 }}/>
     </IconButton>
-    <IconButton label="How to play" on.click={play.open(:help)}>
+    <IconButton label="How to play" on.click={popups.open_help()}>
       <Icon name={icons.circle_question_mark}/>
     </IconButton>
   </div>

@@ -3,6 +3,7 @@ import browser
 import widgets/dialog
 import ./paint/pastry
 import ./play
+import ./popups
 import ./records
 import ./rules/customer { customer_for }
 import ./rules/doughnut { Doughnut, Face }
@@ -16,7 +17,7 @@ import ./stars { Stars }
 const face_pixels = 192
 
 pub view OpenBox() {
-  <dialog.Dialog class="box light" aria-label="Your box" on.close={play.close_popup()}>
+  <dialog.Dialog class="box light" aria-label="Your box" on.close={popups.close()}>
     <Summary/>
     <ol>
       for index, ring in play.game.rings key index { <Portion ring={ring} number={index + 1}/> }
@@ -73,7 +74,7 @@ view Best() {
 
 view Choices() {
   if not play.game.is_over() {
-    <button class="primary" on.click={play.close_popup()}>"Keep frying"</button>
+    <button class="primary" on.click={popups.close()}>"Keep frying"</button>
     return
   }
 

@@ -2,6 +2,7 @@
 import icons { Icon }
 import ./keys
 import ./play
+import ./popups
 import ./rules/aim { Aim, widest_angle }
 
 pub view Controls() {
@@ -18,7 +19,7 @@ pub view Controls() {
         >
           <Icon name={icons.fast_forward}/>
         </IconButton>
-        <IconButton label="Open the box" on.click={play.open(:box)}>
+        <IconButton label="Open the box" on.click={popups.open_box()}>
           <Icon name={icons.package_open}/>
         </IconButton>
         <IconButton label="Start again" on.click={play.start_again()}>

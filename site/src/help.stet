@@ -3,11 +3,11 @@ import icons { Icon }
 import widgets/dialog
 import widgets/shortcuts
 import ./keys
-import ./play
+import ./popups
 import ./rules/doughnut { Cut }
 
 pub view Help() {
-  <dialog.Dialog class="help" aria-label="How to play" on.close={play.close_popup()}>
+  <dialog.Dialog class="help" aria-label="How to play" on.close={popups.close()}>
     <h2 tabindex="-1" autofocus>"How to play"</h2>
     <p>
       "Toss a dozen rings into the river. Only the face that's down browns, so each ring has to "
@@ -27,7 +27,7 @@ pub view Help() {
     <Legend/>
     <RushRules/>
     <shortcuts.Sheet class="keys" commands={keys.commands}/>
-    <button class="primary" on.click={play.close_popup()}>"Back to the fryer"</button>
+    <button class="primary" on.click={popups.close()}>"Back to the fryer"</button>
   </dialog.Dialog>
 }
 

@@ -2,6 +2,7 @@
 import widgets/shortcuts { Command }
 import ./play
 import ./pointer
+import ./popups
 import ./rules/aim { Aim }
 
 pub type Move =
@@ -36,7 +37,7 @@ pub fn press(event: KeyEvent) {
     :take_back => if not event.repeat { play.take_back() }
     :hurry => if not event.repeat { play.toggle_hurry() }
     :cancel => pointer.cancel()
-    :help => play.open(:help)
+    :help => popups.open_help()
   }
 }
 

@@ -1,7 +1,7 @@
 // The game that's being played, and the clock that drives it.
-import widgets/dialog
+import ./finishing
 import ./paint/effects { Effect, effect_seconds }
-import ./records
+import ./popups
 import ./rules/advice { review, review_serving, review_take_back, rush_welcome, welcome }
 import ./rules/aim { Aim }
 import ./rules/course { Course }
@@ -15,20 +15,18 @@ import ./sound
 const longest_frame_ms = 250.0
 const hurried_pace = 3.0
 
-pub type Popup = box | help
-
-pub var popup: Popup? = none
 pub var course = Course.butter_bend
 pub var game = Game(Course.butter_bend.river())
 pub var aim = Aim(-20.0, 38.0)
 pub var is_hurrying = false
 pub var effects = List<Effect>()
 
+// This goes up whenever another game takes the screen. Whatever mustn't outlast a game has a task
+// that restarts on it.
+pub var switch_count = 0
+
 // What the baker last said about a ring that was boxed, lost or taken back.
 var last_review: Text? = none
-
-// The dozen has ended, and the player has neither seen its box nor moved on.
-pub var is_box_due = false
 
 // How many seconds the oil has been flowing for.
 pub var time = 0.0
@@ -52,8 +50,6 @@ pub live remark: Text = match @last_review {
   none => welcome(@course)
 }
 
-pub live is_paused = @popup is not none or start.running
-
 pub fn set_aim(aim: Aim) { @aim = aim }
 
 pub fn toss() {
@@ -67,19 +63,8 @@ pub fn take_back() {
 
 pub fn toggle_hurry() { @is_hurrying = not @is_hurrying }
 
-pub fn open(popup: Popup) {
-  if popup == :box { @is_box_due = false }
-  @popup = popup
-}
-
-// The focus goes to the river, so that Space tosses and doesn't open the popup again.
-pub fn close_popup() {
-  @popup = none
-  Window.focus("river")
-}
-
 fn switch_to(take game: Game) {
-  @is_box_due = false
+  @switch_count += 1
   remark_in_turn.stop()
   @effects.clear()
   @last_review = none
@@ -89,7 +74,7 @@ fn switch_to(take game: Game) {
 
 pub fn visit(course: Course) {
   // One tap can both enter a typed number and choose a river, and the question is about this one.
-  if course == @course or start.running { return }
+  if course == @course or popups.shown == :question { return }
   @set_aside[@course] = @game
   @course = course
   switch_to(@set_aside.swap_remove(course) else Game(@river))
@@ -102,7 +87,7 @@ pub fn move_on(course: Course) {
   visit(course)
   is_kept = (@game.is_under_way() or @game.rush is not none) and not @game.is_over()
   if not is_kept { switch_to(Game(@river, rush_number: drawn)) }
-  close_popup()
+  popups.close()
 }
 
 fn draw_rush() -> RushNumber {
@@ -118,26 +103,9 @@ pub fn start_again() { start(@rush_number) }
 pub action start(rush_number: RushNumber?) {
   skip if running
 
-  if @game.is_under_way() {
-    is_sure = await dialog.confirm(
-      "Throw out this dozen?",
-      accept: "Throw it out",
-      decline: "Keep frying",
-      is_destructive: true,
-    )
-    if not is_sure { return close_popup() }
-  }
-
+  if @game.is_under_way() and not await popups.ask_to_throw_out() { return }
   switch_to(Game(@river, rush_number: rush_number))
-  close_popup()
-}
-
-// The pause lets the player see the last doughnut arrive.
-task present_box {
-  run while @is_box_due and not @is_paused
-
-  await sleep(1200ms)
-  open(:box)
+  popups.close()
 }
 
 // A rush's doughnuts can arrive together, and the baker has to account for each.
@@ -157,11 +125,6 @@ fn review_done(index: Int) -> Text {
   review_serving(@game.rings[index].doughnut, fate, index + 1)
 }
 
-fn finish() {
-  records.submit(@course, @game)
-  @is_box_due = true
-}
-
 fn advance() {
   @time += tick
   for edit effect in @effects { effect.age += tick }
@@ -170,12 +133,12 @@ fn advance() {
     @effects.push(Effect { event })
     sound.announce(event.happening, @game.is_success(event.index))
     if @game.rings[event.index].is_done() { say(review_done(event.index)) }
-    if @game.is_over() { finish() }
+    if @game.is_over() { finishing.finish() }
   }
 }
 
 task keep_time {
-  run while not @is_paused
+  run while not popups.is_open
 
   var last_frame = await Window.next_frame(), seconds_owed = 0.0
   loop {

@@ -1,6 +1,7 @@
 // A mouse or a finger on the river: the aim follows it, and a press tosses when it's let go.
 import ./paint/camera
 import ./play
+import ./popups
 import ./rules/aim { Aim }
 import ./rules/vector { Vector }
 import ./typing
@@ -54,7 +55,7 @@ task cancel_on_leaving {
 }
 
 task yield_to_popups {
-  run while play.is_paused
+  run while popups.is_open
 
   cancel()
   loop {

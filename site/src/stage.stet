@@ -10,6 +10,7 @@ import ./paint/guide
 import ./paint/surface { Surface }
 import ./play
 import ./pointer
+import ./popups
 import ./typing
 
 // Beyond this, more pixels cost frames and don't look any sharper.
@@ -48,7 +49,7 @@ fn animate(canvas: HTMLCanvasElement) {
       scenery.draw(backdrop, play.river)
       surface = Surface(play.river)
       painted = (size, play.course)
-    } else if play.is_paused {
+    } else if popups.is_open {
       continue
     }
 

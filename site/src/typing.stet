@@ -1,6 +1,7 @@
 // Typing a rush's number: when what's typed counts, and how a press on the river leaves the field.
 import browser
-import ./play
+import ./finishing
+import ./popups
 import ./rules/order { RushNumber }
 
 const field_id = "rush-number"
@@ -31,8 +32,8 @@ pub view NumberField(number: RushNumber, on.enter: Text) {
 // the box takes the focus, or another tab does just before the box opens. Neither is a choice to
 // move on, so the number is dropped.
 fn is_entered_by_choice() -> Bool {
-  is_taken_by_box = play.popup == :box
-  is_taken_by_other_tab = play.is_box_due and not document.has_focus()
+  is_taken_by_box = popups.shown == :box
+  is_taken_by_other_tab = finishing.is_box_due and not document.has_focus()
   not is_taken_by_box and not is_taken_by_other_tab
 }
 
