@@ -2,6 +2,7 @@ import icons { Icon }
 import widgets/dialog
 import widgets/tabs
 import widgets/tooltips
+import ./baker { Advice }
 import ./box { OpenBox }
 import ./choosing { RushChooser, Ways }
 import ./controls { Controls, IconButton }
@@ -31,7 +32,7 @@ view Page() {
       <Orders rush={rush}/>
     }
     <tabs.Panel id="rivers"><Stage/></tabs.Panel>
-    <p class="advice" role="status"><Icon name={icons.chef_hat}/>{play.remark}</p>
+    <Advice/>
     <Controls/>
     if popups.shown == :box { <OpenBox/> }
     if popups.shown == :help { <Help/> }

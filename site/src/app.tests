@@ -30,7 +30,7 @@ test "in a rush the baker accounts for each ring in turn, even if they arrive to
   expect tally(tab) == "10 0 1 1" and tab.texts(css(".score dd")) == ["0"]
   expect tab.texts(css(".advice")) == ["Number 1 is spare: it never flipped, so it suits no shade."]
 
-  // A remark that's still to come doesn't follow the player to another river.
+  // Advice that's still to come doesn't follow the player to another river.
   is_leaving = each(false, true)
   if is_leaving { tab.click(river_tab("Fritter Falls")) }
   wait(1s)

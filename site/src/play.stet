@@ -1,8 +1,8 @@
 // The game that's being played, and the clock that drives it.
+import ./baker
 import ./finishing
 import ./paint/effects { Effect, effect_seconds }
 import ./popups
-import ./rules/advice { review, review_serving, review_take_back, rush_welcome, welcome }
 import ./rules/aim { Aim }
 import ./rules/course { Course }
 import ./rules/forecast { Forecast }
@@ -25,9 +25,6 @@ pub var effects = List<Effect>()
 // that restarts on it.
 pub var switch_count = 0
 
-// What the baker last said about a ring that was boxed, lost or taken back.
-var last_review: Text? = none
-
 // How many seconds the oil has been flowing for.
 pub var time = 0.0
 
@@ -44,12 +41,6 @@ pub live rush_number = @game.rush?.number
 pub live forecast =
   @next_doughnut.map(doughnut => Forecast(@river, doughnut, @aim, @course.foresight))
 
-pub live remark: Text = match @last_review {
-  some(words) => words
-  none if @game.rush is not none => rush_welcome(@game.has_begun())
-  none => welcome(@course)
-}
-
 pub fn set_aim(aim: Aim) { @aim = aim }
 
 pub fn toss() {
@@ -57,17 +48,14 @@ pub fn toss() {
 }
 
 pub fn take_back() {
-  index = @game.take_back() else return
-  say(review_take_back(@game.rings[index].doughnut, index + 1))
+  if @game.take_back() is some(index) { baker.advise_on_take_back(index) }
 }
 
 pub fn toggle_hurry() { @is_hurrying = not @is_hurrying }
 
 fn switch_to(take game: Game) {
   @switch_count += 1
-  remark_in_turn.stop()
   @effects.clear()
-  @last_review = none
   @is_hurrying = false
   @game = game
 }
@@ -108,23 +96,6 @@ pub action start(rush_number: RushNumber?) {
   popups.close()
 }
 
-// A rush's doughnuts can arrive together, and the baker has to account for each.
-action remark_in_turn(words: Text) {
-  queue if running
-
-  @last_review = words
-  await sleep(if @is_hurrying { 333ms } else { 1s })
-}
-
-fn say(words: Text) {
-  if @game.rush is none { @last_review = words } else { remark_in_turn(words) }
-}
-
-fn review_done(index: Int) -> Text {
-  fate = @game.fate(index) else return review(@game.rings[index], index + 1)
-  review_serving(@game.rings[index].doughnut, fate, index + 1)
-}
-
 fn advance() {
   @time += tick
   for edit effect in @effects { effect.age += tick }
@@ -132,7 +103,7 @@ fn advance() {
   for event in @game.advance() {
     @effects.push(Effect { event })
     sound.announce(event.happening, @game.is_success(event.index))
-    if @game.rings[event.index].is_done() { say(review_done(event.index)) }
+    if @game.rings[event.index].is_done() { baker.advise_on_arrival(event.index) }
     if @game.is_over() { finishing.finish() }
   }
 }
