@@ -1,5 +1,6 @@
 // The baker's line of advice, below the river. Its words are in rules/advice.stet.
 import icons { Icon }
+import ./clock
 import ./play
 import ./rules/advice
 
@@ -35,7 +36,7 @@ action give_in_turn(words: Text) {
   queue if running
 
   @latest = words
-  await sleep(if play.is_hurrying { 333ms } else { 1s })
+  await sleep(if clock.is_hurrying { 333ms } else { 1s })
 }
 
 task start_over {

@@ -1,5 +1,6 @@
 // The bar below the river: the two sliders, the buttons and the tally.
 import icons { Icon }
+import ./clock
 import ./keys
 import ./play
 import ./popups
@@ -14,8 +15,8 @@ pub view Controls() {
       <div class="icons">
         <IconButton
           label="Fast forward"
-          aria-pressed={play.is_hurrying}
-          on.click={play.toggle_hurry()}
+          aria-pressed={clock.is_hurrying}
+          on.click={clock.toggle_hurry()}
         >
           <Icon name={icons.fast_forward}/>
         </IconButton>

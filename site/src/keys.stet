@@ -1,5 +1,6 @@
 // Playing by the keyboard.
 import widgets/shortcuts { Command }
+import ./clock
 import ./play
 import ./pointer
 import ./popups
@@ -35,7 +36,7 @@ pub fn press(event: KeyEvent) {
     :strengthen(amount) => play.set_aim(Aim(play.aim.angle, play.aim.strength + amount))
     :toss => if not event.repeat { play.toss() }
     :take_back => if not event.repeat { play.take_back() }
-    :hurry => if not event.repeat { play.toggle_hurry() }
+    :hurry => if not event.repeat { clock.toggle_hurry() }
     :cancel => pointer.cancel()
     :help => popups.open_help()
   }

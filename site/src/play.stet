@@ -1,32 +1,21 @@
-// The game that's being played, and the clock that drives it.
+// The game that's being played, and the player's moves in it.
 import ./baker
-import ./finishing
-import ./paint/effects { Effect, effect_seconds }
 import ./popups
 import ./rules/aim { Aim }
 import ./rules/course { Course }
 import ./rules/forecast { Forecast }
 import ./rules/game { Game }
 import ./rules/order { RushNumber, other_rush, rush_count }
-import ./rules/ring { tick }
+import ./rules/ring { Event }
 import ./sound
-
-// A hidden tab gets no frames, so a long gap counts as a short one and nothing burns meanwhile.
-const longest_frame_ms = 250.0
-const hurried_pace = 3.0
 
 pub var course = Course.butter_bend
 pub var game = Game(Course.butter_bend.river())
 pub var aim = Aim(-20.0, 38.0)
-pub var is_hurrying = false
-pub var effects = List<Effect>()
 
 // This goes up whenever another game takes the screen. Whatever mustn't outlast a game has a task
 // that restarts on it.
 pub var switch_count = 0
-
-// How many seconds the oil has been flowing for.
-pub var time = 0.0
 
 // A dozen that's left for another river waits here, with its clock stopped.
 var set_aside = Map<Course, Game>()
@@ -51,12 +40,10 @@ pub fn take_back() {
   if @game.take_back() is some(index) { baker.advise_on_take_back(index) }
 }
 
-pub fn toggle_hurry() { @is_hurrying = not @is_hurrying }
+pub fn advance() -> List<Event> { @game.advance() }
 
 fn switch_to(take game: Game) {
   @switch_count += 1
-  @effects.clear()
-  @is_hurrying = false
   @game = game
 }
 
@@ -94,32 +81,4 @@ pub action start(rush_number: RushNumber?) {
   if @game.is_under_way() and not await popups.ask_to_throw_out() { return }
   switch_to(Game(@river, rush_number: rush_number))
   popups.close()
-}
-
-fn advance() {
-  @time += tick
-  for edit effect in @effects { effect.age += tick }
-  @effects.retain(effect => effect.age < effect_seconds)
-  for event in @game.advance() {
-    @effects.push(Effect { event })
-    sound.announce(event.happening, @game.is_success(event.index))
-    if @game.rings[event.index].is_done() { baker.advise_on_arrival(event.index) }
-    if @game.is_over() { finishing.finish() }
-  }
-}
-
-task keep_time {
-  run while not popups.is_open
-
-  var last_frame = await Window.next_frame(), seconds_owed = 0.0
-  loop {
-    now = await Window.next_frame()
-    pace = if @is_hurrying { hurried_pace } else { 1.0 }
-    seconds_owed += pace * min(now - last_frame, longest_frame_ms) / 1000.0
-    last_frame = now
-    while seconds_owed >= tick {
-      seconds_owed -= tick
-      advance()
-    }
-  }
 }

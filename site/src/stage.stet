@@ -1,8 +1,10 @@
 // The canvas, and the loop that keeps it painted.
 import browser
+import ./clock
+import ./effects
 import ./paint/bench
 import ./paint/camera
-import ./paint/effects
+import ./paint/effects as paint_effects
 import ./paint/fittings
 import ./paint/rings
 import ./paint/scenery
@@ -53,8 +55,8 @@ fn animate(canvas: HTMLCanvasElement) {
       continue
     }
 
-    if not stillness.matches { surface.advance(play.river, play.time - painted_time) }
-    painted_time = play.time
+    if not stillness.matches { surface.advance(play.river, clock.time - painted_time) }
+    painted_time = clock.time
     camera.cover(pen, backdrop)
     surface.draw(pen, play.game)
     draw_action(pen)
@@ -68,8 +70,8 @@ fn draw_action(pen: CanvasRenderingContext2D) {
   if play.forecast is some(forecast) { guide.draw(pen, play.aim, forecast) }
   if not play.game.has_begun() { guide.draw_names(pen, play.river) }
   guide.draw_results(pen, play.game)
-  rings.draw(pen, play.game, play.aim, play.effects)
-  for effect in play.effects { effects.draw(pen, play.game, effect) }
+  rings.draw(pen, play.game, play.aim, effects.showing)
+  for effect in effects.showing { paint_effects.draw(pen, play.game, effect) }
 }
 
 fn in_pixels(length: Int) -> Int {
