@@ -5,6 +5,7 @@ import ./paint/pastry
 import ./play
 import ./popups
 import ./records
+import ./rivers
 import ./rules/customer { customer_for }
 import ./rules/doughnut { Doughnut, Face }
 import ./rules/grade { Grade, star_scores, stars_for }
@@ -80,7 +81,7 @@ view Choices() {
 
   <button on.click={play.start_again()}>"Fry another dozen"</button>
   if play.course.next() is some(course) {
-    <button class="primary" on.click={play.move_on(course)}>"On to {course.title}"</button>
+    <button class="primary" on.click={rivers.move_on(course)}>"On to {course.title}"</button>
   }
 }
 

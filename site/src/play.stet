@@ -17,9 +17,6 @@ pub var aim = Aim(-20.0, 38.0)
 // that restarts on it.
 pub var switch_count = 0
 
-// A dozen that's left for another river waits here, with its clock stopped.
-var set_aside = Map<Course, Game>()
-
 // These two change seldom, which keeps the forecast from being redone on every tick.
 pub live river = @course.river()
 live next_doughnut = @game.next_doughnut()
@@ -47,25 +44,16 @@ fn switch_to(take game: Game) {
   @game = game
 }
 
-pub fn visit(course: Course) {
-  // One tap can both enter a typed number and choose a river, and the question is about this one.
-  if course == @course or popups.shown == :question { return }
-  @set_aside[@course] = @game
+// Shows another river, with the game that was left there or else a new plain dozen.
+pub fn go_to(course: Course, take game: Game?) {
   @course = course
-  switch_to(@set_aside.swap_remove(course) else Game(@river))
+  switch_to(game else Game(@river))
 }
 
-// Unlike a visit, this always leaves the player with a dozen to fry. That's one that they've begun
-// or chosen there, or else a new one of the kind that they've just played.
-pub fn move_on(course: Course) {
-  drawn: RushNumber? = if @game.rush is none { none } else { draw_rush() }
-  visit(course)
-  is_kept = (@game.is_under_way() or @game.rush is not none) and not @game.is_over()
-  if not is_kept { switch_to(Game(@river, rush_number: drawn)) }
-  popups.close()
-}
+// Replaces this river's game with that rush, or a plain dozen, without asking.
+pub fn replace_game(rush_number: RushNumber?) { switch_to(Game(@river, rush_number: rush_number)) }
 
-fn draw_rush() -> RushNumber {
+pub fn draw_rush() -> RushNumber {
   current = @rush_number else return Random.below(rush_count) + 1
   other_rush(current, Random.below(rush_count - 1))
 }
@@ -79,6 +67,6 @@ pub action start(rush_number: RushNumber?) {
   skip if running
 
   if @game.is_under_way() and not await popups.ask_to_throw_out() { return }
-  switch_to(Game(@river, rush_number: rush_number))
+  replace_game(rush_number)
   popups.close()
 }
