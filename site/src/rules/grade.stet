@@ -1,8 +1,14 @@
 // How a doughnut and a box are marked.
+//
+// There's one rule for a doughnut: `worse_face` picks the face that's further from the browning
+// that's wanted, and `points_against` scores it. A plain dozen wants golden, and each of a rush's
+// orders wants its own shade.
 import ./doughnut { Doughnut, Face, Percent }
 
 pub type Points = Int where 0 <= it <= 100
 pub type Stars = Int where 0 <= it <= 3
+
+const golden = 100
 
 // The points that a box needs for one, two and three stars.
 pub const star_scores = [500, 800, 1050]
@@ -17,14 +23,32 @@ pub table Verdict | label: Str {
 
 pub data Grade { face: Face, points: Points, verdict: Verdict }
 
-// A face gets full marks within 5 of golden, and loses 2 points for each step beyond that.
+fn distance(percent: Percent, wanted: Percent) -> Int { (percent - wanted).abs() }
+
+pub fn worse_face(doughnut: Doughnut, wanted: Percent) -> Face {
+  spec first_error = (doughnut.percent(:first) - wanted).abs()
+  spec second_error = (doughnut.percent(:second) - wanted).abs()
+
+  // A tie goes to the first face.
+  claim (result == :second) == (second_error > first_error)
+
+  (first, second) = (doughnut.percent(:first), doughnut.percent(:second))
+  if distance(first, wanted) >= distance(second, wanted) { :first } else { :second }
+}
+
+// A face gets full marks within 5 of what's wanted, and loses 2 points for each step beyond that.
+pub fn points_against(percent: Percent, wanted: Percent) -> Points {
+  (110 - 2 * distance(percent, wanted)).clamp(0, 100)
+}
+
+// A face's points in a plain dozen.
 pub fn points_for(percent: Percent) -> Points {
   claim (result == 100) == (95 <= percent <= 105)
   claim (result == 0) == (percent <= 45 or percent >= 155)
   claim if 45 <= percent <= 95 { result == 100 - 2 * (95 - percent) }
   claim if 105 <= percent <= 155 { result == 100 - 2 * (percent - 105) }
 
-  (110 - 2 * (percent - 100).abs()).clamp(0, 100)
+  points_against(percent, golden)
 }
 
 pub table verdict_for(percent: Percent) -> Verdict {
@@ -62,9 +86,7 @@ pub fn Grade.new(doughnut: Doughnut) -> Grade {
     if verdict_for(doughnut.percent(face)) is :raw | :burnt { result.points == 0 }
   }
 
-  first_error = (doughnut.percent(:first) - 100).abs()
-  second_error = (doughnut.percent(:second) - 100).abs()
-  worse: Face = if first_error >= second_error { :first } else { :second }
+  worse = worse_face(doughnut, golden)
   percent = doughnut.percent(worse)
   Grade { face: worse, points: points_for(percent), verdict: verdict_for(percent) }
 }

@@ -1,6 +1,6 @@
 // What the six customers of a rush want, and by when.
 import ./doughnut { Doughnut, Face, Percent }
-import ./grade { Points }
+import ./grade { Points, points_against }
 import ./ring { ticks_per_second }
 
 pub const order_count = 6
@@ -26,14 +26,14 @@ pub fn due_ticks(order: Order) -> Int {
   (25 + 5 * order) * ticks_per_second
 }
 
-fn Shade.distance(self, doughnut: Doughnut, face: Face) -> Int {
+spec fn Shade.distance(self, doughnut: Doughnut, face: Face) -> Int {
   (doughnut.percent(face) - @percent).abs()
 }
 
 pub fn Shade.worse_face(self, doughnut: Doughnut) -> Face {
   claim every face: Face { @distance(doughnut, result) >= @distance(doughnut, face) }
 
-  if @distance(doughnut, :first) >= @distance(doughnut, :second) { :first } else { :second }
+  grade.worse_face(doughnut, @percent)
 }
 
 pub fn Shade.points(self, doughnut: Doughnut) -> Points {
@@ -45,7 +45,7 @@ pub fn Shade.points(self, doughnut: Doughnut) -> Points {
   claim (result >= least_accepted)
     == (every face: Face { @percent - 20 <= doughnut.percent(face) <= @percent + 20 })
 
-  (110 - 2 * @distance(doughnut, @worse_face(doughnut))).clamp(0, 100)
+  points_against(doughnut.percent(@worse_face(doughnut)), @percent)
 }
 
 const arrangements = arrange()
