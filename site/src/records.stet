@@ -3,27 +3,20 @@ import json { Json }
 import storage
 import ./rules/course { Course }
 import ./rules/game { Game }
-import ./rules/record { Record, RushRecord, best_of, best_rush_of }
+import ./rules/record { Ranked, Record, RushRecord }
 
-// The keys are the courses' names.
+// These two are what's saved, so their names and fields are fixed. The keys are the courses' names.
 data Records { best: Map<Text, Record> = Map() }
 Records is Json
-
-fn Records.enter(edit self, name: Str, box: Record) {
-  claim @best.get(name) == best_of(old @best.get(name), box)
-  claim every other: Text { other == name or @best.get(other) == (old @best).get(other) }
-
-  @best[name] = best_of(@best.get(name), box)
-}
 
 data RushRecords { best: Map<Text, RushRecord> = Map() }
 RushRecords is Json
 
-fn RushRecords.enter(edit self, name: Str, rush: RushRecord) {
-  claim @best.get(name) == best_rush_of(old @best.get(name), rush)
-  claim every other: Text { other == name or @best.get(other) == (old @best).get(other) }
+fn enter<T: Ranked + Equal + Copy + Owned>(edit best: Map<Text, T>, name: Str, challenger: T) {
+  claim best.get(name) == T.best_of(old best.get(name), challenger)
+  claim every other: Text { other == name or best.get(other) == (old best).get(other) }
 
-  @best[name] = best_rush_of(@best.get(name), rush)
+  best[name] = T.best_of(best.get(name), challenger)
 }
 
 live saved = storage.slot("records", Records {})
@@ -37,6 +30,8 @@ pub fn best(course: Course) -> Record? { @saved.value.best.get(course.name) }
 pub fn best_rush(course: Course) -> RushRecord? { @saved_rushes.value.best.get(course.name) }
 
 pub fn submit(course: Course, game: Game) {
-  if game.record() is some(box) { @saved.change(it => it.enter(course.name, box)) }
-  if game.rush_record() is some(rush) { @saved_rushes.change(it => it.enter(course.name, rush)) }
+  if game.record() is some(box) { @saved.change(it => enter(edit it.best, course.name, box)) }
+  if game.rush_record() is some(rush) {
+    @saved_rushes.change(it => enter(edit it.best, course.name, rush))
+  }
 }
