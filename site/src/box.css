@@ -70,24 +70,3 @@ figcaption { margin: 0; padding: 0 7px; border-radius: 9px; font-size: 0.78rem; 
 .blond { background: #f7e2b0 }
 .toasty { background: #a05c22; color: #fff }
 .spare { outline: 1px dashed #7d5560 }
-
-@media (max-width: 600px), (max-height: 520px) {
-  .box { padding: 12px }
-  h2 { font-size: 1.15rem }
-  .summary { font-size: 0.85rem }
-  .rating { font-size: 1.6rem }
-  ol { grid-template-columns: repeat(auto-fit, minmax(110px, 1fr)); margin: 8px 0 }
-  li { padding: 2px 4px 5px }
-  canvas { max-width: 44px }
-  .verdict { padding: 1px 6px; font-size: 0.72rem }
-  .served { font-weight: normal }
-  .served + small { font-size: 0.68rem; line-height: 1.2 }
-  header { flex-wrap: nowrap }
-  .best, footer p { font-size: 0.7rem }
-}
-
-@media (max-width: 600px) {
-  ol { grid-template-columns: repeat(3, minmax(0, 1fr)) }
-  footer p { flex-basis: 100% }
-  button { flex: auto; padding-inline: 8px; font-size: 0.875rem }
-}

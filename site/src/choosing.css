@@ -12,22 +12,10 @@ button {
   box-shadow: none;
 }
 
-button:hover { background: #2a6269 }
+button:hover { background: var(--hovered-tile) }
 button[aria-pressed="true"] { color: var(--night); background: var(--gold) }
 button[aria-pressed="false"] :global(svg) { color: var(--icing) }
 .short { display: none }
 
 .chooser { grid-area: chooser; display: grid; gap: 3px; align-content: center; width: 7.6rem }
 p { margin: 0; font-size: 0.68rem; line-height: 1.1; color: #ffab9f }
-
-@media (max-width: 799px) {
-  .long { display: none }
-  .short { display: inline }
-}
-
-@media (orientation: portrait) and (max-width: 700px),
-  (orientation: landscape) and (max-height: 520px) {
-  .chooser { display: flex; gap: 5px; align-items: center; width: auto }
-  .chooser :global(label) { font-size: 0.75rem }
-  button { flex: none; padding: 0 8px; font-size: 0.75rem }
-}

@@ -48,7 +48,3 @@ ul { grid-template-columns: repeat(auto-fit, minmax(min(17rem, 100%), 1fr)) }
 li { display: flex; gap: 8px; align-items: center; margin: 0 }
 li :global(svg) { flex: none; color: var(--gold) }
 button { width: 100% }
-
-@media (max-width: 700px) {
-  .keys { grid-template-columns: 1fr }
-}

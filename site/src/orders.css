@@ -44,35 +44,3 @@ i { width: 14px; height: 14px; border: 1px dashed #9c8873; border-radius: 50% }
 .served { background: #d5f2cf }
 .gone { border: 2px dashed #476b6e; color: #b5cfd0; background: none }
 .served .clock, .gone .clock { font-size: 1em }
-
-@media (min-width: 1000px) and (min-height: 720px) {
-  .orders { gap: 8px }
-
-  li {
-    grid-template:
-      "portrait name" auto
-      "portrait clock" auto
-      "portrait shade" auto
-      "portrait plates" auto / minmax(0, 72px) minmax(82px, 1fr);
-    padding: 0 4px 0 0;
-    font-size: 0.72rem;
-  }
-}
-
-@media (orientation: portrait) and (max-width: 700px) {
-  .orders { grid-template-columns: minmax(0, 1fr); gap: 3px }
-  li { grid-template-columns: 39px minmax(0, 1fr) }
-}
-
-@media (orientation: portrait) and (max-width: 700px) and (max-height: 769px) {
-  li {
-    grid-template:
-      "portrait name clock" auto
-      "portrait shade shade" auto
-      "portrait plates plates" auto / 36px auto auto;
-  }
-}
-
-@media (orientation: landscape) and (max-height: 520px) {
-  .orders { grid-template-columns: repeat(3, minmax(0, 1fr)) }
-}
