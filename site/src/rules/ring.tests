@@ -1,4 +1,4 @@
-import ./fixtures { straight_river }
+import ./fixtures { ramp_river, straight_river }
 import ./river { Lane, Ramp }
 import ./vector { Circle }
 
@@ -14,10 +14,6 @@ fn journey(river: River, aim: Aim, crowding: Crowding = Crowding {}) -> (Ring, L
 
 fn faces(ring: Ring) -> List<Int> { Face.all.map(face => Int(ring.doughnut.percent(face))) }
 
-fn with_ramp(lane: Lane) -> River {
-  River { ..straight_river(), ramps: [Ramp { along: 400.0, lane }] }
-}
-
 // This lands 100 from the source and skids 2 more, which leaves 6.98 of a classic's 6 seconds.
 const gentle_toss = Aim(0.0, 10.0)
 
@@ -28,7 +24,7 @@ test "with nothing to flip it, a ring is boxed with one face raw" {
 }
 
 test "a ramp flips a ring, and neither face browns in the air" {
-  (ring, happenings) = journey(with_ramp(Lane(-1.0, 1.0)), gentle_toss)
+  (ring, happenings) = journey(ramp_river(), gentle_toss)
   expect happenings == [:splashed, :flipped, :boxed]
 
   // It has 2.98 seconds before the ramp, half a second in the air and 3.5 after.
@@ -36,7 +32,7 @@ test "a ramp flips a ring, and neither face browns in the air" {
 }
 
 test "cool oil slows both faces, and a hot pool speeds up both" {
-  river = with_ramp(Lane(-1.0, 1.0))
+  river = ramp_river()
 
   // Twenty degrees halves 49.7 and 58.3.
   expect faces(journey(river, gentle_toss, Crowding { cooling: 20.0 }).0) == [24, 29]
@@ -47,8 +43,8 @@ test "cool oil slows both faces, and a hot pool speeds up both" {
 }
 
 test "a ramp doesn't flip a ring that passes beside it or lands beyond it" {
-  expect journey(with_ramp(Lane(0.2, 1.0)), gentle_toss).1 == [:splashed, :boxed]
-  expect journey(with_ramp(Lane(-1.0, 1.0)), Aim(0.0, 41.0)).1 == [:splashed, :boxed]
+  expect journey(ramp_river(lane: Lane(0.2, 1.0)), gentle_toss).1 == [:splashed, :boxed]
+  expect journey(ramp_river(), Aim(0.0, 41.0)).1 == [:splashed, :boxed]
 }
 
 test "dough that misses the oil is lost, and stays raw" {
@@ -74,7 +70,7 @@ test "a whirlpool holds a ring for a while, flips it once and lets it go" {
 
 test "a ring that's bumped back over a ramp or a whirlpool isn't flipped by it again" {
   with_whirlpool = River { ..straight_river(), whirlpools: [Circle(600.0, 340.0, 45.0)] }
-  for river in [with_ramp(Lane(-1.0, 1.0)), with_whirlpool] {
+  for river in [ramp_river(), with_whirlpool] {
     var ring = Ring { doughnut: Doughnut(:classic), stage: :flying(gentle_toss, 0.0) }
     var happenings = List<Happening>(), shove = Vector {}, has_gone_back = false
     for _ in 0..20 * ticks_per_second {

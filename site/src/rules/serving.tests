@@ -2,37 +2,22 @@
 import random
 import ./aim { Aim }
 import ./course { Course }
-import ./fixtures { pass_time }
+import ./fixtures { takers, toss_steadily }
 import ./game { Game }
 import ./grade { stars_for }
 import ./order { RushNumber, shade_of }
 import ./rush { Fate }
 
-fn toss_steadily(rush_number: RushNumber?) -> Game {
+fn steady_dozen(rush_number: RushNumber?) -> Game {
   var game = Game(Course.butter_bend.river(), rush_number: rush_number)
-  for _ in 0..12 {
-    expect game.toss(Aim(-18.0, 36.0))
-    pass_time(edit game, 3)
-  }
-
-  pass_time(edit game, 11)
+  toss_steadily(edit game)
   game
 }
 
 fn fates_in(game: Game) -> List<Fate?> { game.rush?.fates else panic("this isn't a rush") }
 
-fn takers(game: Game) -> Text {
-  names = fates_in(game).map(fate => match fate {
-    some(:served(order, _)) => "{order + 1}"
-    some(:spare(reason)) => "({reason.name})"
-    none => "unserved"
-  })
-
-  names.join(" ")
-}
-
 test "twelve steady tosses earn two stars in rush 45" {
-  game = toss_steadily(45)
+  game = steady_dozen(45)
   expect takers(game) == "1 1 2 4 4 2 3 3 (full) 5 6 (full)"
   expect game.score() == 952 and stars_for(game.score()) == 2
   expect game.tally().boxed == 12 and game.seconds() == 46
@@ -40,13 +25,14 @@ test "twelve steady tosses earn two stars in rush 45" {
 }
 
 test "the same tosses earn one star in rush 1, and 882 as a plain dozen" {
-  game = toss_steadily(1)
+  game = steady_dozen(1)
   expect takers(game) == "3 3 4 5 5 4 (gone) (gone) (full) 6 (gone) (full)"
   expect game.score() == 652 and stars_for(game.score()) == 1
-  expect toss_steadily(none).score() == 882
+  expect steady_dozen(none).score() == 882
 }
 
-// This has the ticket's figures over again, on purpose. `held` counts each order's doughnuts.
+// This has the rush's figures over again, on purpose, so that a slip in the rules can't change it
+// too. `held` counts each order's doughnuts.
 fn model_fate(number: RushNumber, held: [Int], faces: [Int], ticks: Int) -> Fate {
   var suited = List<(Int, Int)>()
   for order in 0..6 {

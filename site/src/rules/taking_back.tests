@@ -2,13 +2,10 @@
 import ./aim { Aim }
 import ./course { Course }
 import ./doughnut { Face }
-import ./fixtures { pass_time }
+import ./fixtures { bad_toss, good_toss, pass_time, quick_toss, takers, toss_steadily }
 import ./game { Game, Tally }
 import ./record { Record, RushRecord }
 import ./river { River }
-
-const good = Aim(-18.0, 36.0)
-const bad = Aim(0.0, 36.0)
 
 fn butter_bend() -> River { Course.butter_bend.river() }
 
@@ -18,7 +15,7 @@ fn pass_ticks(edit game: Game, ticks: Int) {
 
 // Makes the bad toss, and tries to take it back half a second later.
 fn slip(edit game: Game) -> Int? {
-  expect game.toss(bad)
+  expect game.toss(bad_toss)
   pass_ticks(edit game, 60)
   game.take_back()
 }
@@ -38,7 +35,7 @@ test "a ring from the air fries as if it were new, and there's no second take-ba
   var game = Game(butter_bend())
   expect slip(edit game) == 0
   expect game.tally() == Tally { waiting: 12, floating: 0, boxed: 0, lost: 0 }
-  expect game.toss(good)
+  expect game.toss(good_toss)
   pass_time(edit game, 14)
   expect faces(game, 0) == [105, 100] and game.score() == 100
   expect slip(edit game) is none
@@ -48,7 +45,7 @@ test "a ring from the air fries as if it were new, and there's no second take-ba
 
 test "the ring before the one that's taken back goes on as it would have" {
   var game = Game(butter_bend())
-  expect game.toss(good)
+  expect game.toss(good_toss)
   pass_time(edit game, 3)
   expect slip(edit game) == 1
   expect game.tally() == Tally { waiting: 11, floating: 1, boxed: 0, lost: 0 }
@@ -58,7 +55,7 @@ test "the ring before the one that's taken back goes on as it would have" {
 
 test "the clock runs on, even if the first toss is taken back before the first tick" {
   var game = Game(butter_bend())
-  expect game.toss(bad) and game.take_back() == 0
+  expect game.toss(bad_toss) and game.take_back() == 0
   pass_time(edit game, 10)
   expect game.is_under_way() and game.seconds() == 10
 }
@@ -67,27 +64,16 @@ test "a rush with a take-back is served by the clock that ran on, and makes a re
   var game = Game(butter_bend(), rush_number: 45)
   expect slip(edit game) == 0
   pass_ticks(edit game, 300)
-  for _ in 0..12 {
-    expect game.toss(good)
-    pass_time(edit game, 3)
-  }
-
-  pass_time(edit game, 11)
-  takers = List.filled_by(12, index => match game.fate(index) {
-    some(:served(order, _)) => "{order + 1}"
-    some(:spare(_)) => "spare"
-    none => "unserved"
-  })
-
-  expect takers.join(" ") == "1 1 2 4 4 spare 3 6 spare 5 6 spare"
+  toss_steadily(edit game)
+  expect takers(game) == "1 1 2 4 4 (full_or_gone) 3 6 (full_or_gone) 5 6 (full_or_gone)"
   expect game.rush_record() == RushRecord { number: 45, box: Record { score: 852, seconds: 49 } }
 }
 
 test "once the last toss is boxed or lost it's too late, and no earlier ring comes instead" {
   var game = Game(butter_bend())
-  expect game.toss(good)
+  expect game.toss(good_toss)
   pass_time(edit game, 1)
-  (aim, boxed, lost) = each((bad, 0, 1), (Aim(30.0, 33.0), 1, 0))
+  (aim, boxed, lost) = each((bad_toss, 0, 1), (quick_toss, 1, 0))
   expect game.toss(aim)
   pass_time(edit game, 4)
   expect game.take_back() is none
@@ -97,21 +83,21 @@ test "once the last toss is boxed or lost it's too late, and no earlier ring com
 
 test "a ring from the river keeps its browning, and the ramp flips it again" {
   var game = Game(butter_bend())
-  expect game.toss(good)
+  expect game.toss(good_toss)
 
   // It's been in plain oil for 2.3 of a classic's 6 seconds.
   pass_time(edit game, 3)
   expect game.take_back() == 0
   pass_time(edit game, 5)
   expect faces(game, 0) == [38, 0] and game.tally().waiting == 12
-  expect game.toss(good)
+  expect game.toss(good_toss)
   pass_time(edit game, 14)
   expect faces(game, 0) == [144, 100]
 }
 
 test "a ring that's taken back as it tumbles lands on its second face" {
   var game = Game(butter_bend())
-  expect game.toss(good)
+  expect game.toss(good_toss)
   while game.rings[0].stage is not :tumbling(_, _) { _ = game.advance() }
   expect game.take_back() == 0
 
