@@ -1,5 +1,7 @@
 import test_tabs { css, wait }
 import ./player { lose, open_game, open_rush, river_tab, tally, toss }
+import ./rules/aim { Aim }
+import ./rules/fixtures { good_toss, quick_toss }
 
 with test_tabs
 
@@ -7,15 +9,15 @@ test "the baker's advice follows the latest ring, and starts over on another riv
   set_time_limit(120s)
   tab = open_game()
   expect tab.has_text(css(".advice"), "Point at the oil")
-  toss(tab, 30.0, 33.0)
-  toss(tab, 0.0, 0.0)
+  toss(tab, quick_toss)
+  toss(tab, Aim(0.0, 0.0))
   wait(2s)
   expect tab.has_text(css(".advice"), "Number 1 never flipped.")
-  toss(tab, 0.0, 0.0)
+  toss(tab, Aim(0.0, 0.0))
   expect tab.has_text(css(".advice"), "Number 3 missed the oil.")
   tab.click(river_tab("Fritter Falls"))
   expect tab.has_text(css(".advice"), "Stay out of the middle")
-  toss(tab, -24.0, 19.0)
+  toss(tab, Aim(-24.0, 19.0))
   wait(1s)
   expect tab.has_text(css(".advice"), "Number 1 went down a drain.") and tally(tab) == "11 0 0 1"
 }
@@ -24,7 +26,7 @@ test "in a rush the baker accounts for each ring in turn, even if they arrive to
   set_time_limit(120s)
   tab = open_rush(45)
   expect tab.has_text(css(".advice"), "Each customer wants two")
-  toss(tab, 30.0, 33.0)
+  toss(tab, quick_toss)
   wait(800ms)
   lose(tab, 1)
   expect tally(tab) == "10 0 1 1" and tab.texts(css(".score dd")) == ["0"]
@@ -42,7 +44,7 @@ test "the baker asks for a toss only until a rush's clock has started" {
   goal = "Each customer wants two, with both faces near their shade."
   tab = open_rush(45)
   expect tab.texts(css(".advice")) == ["{goal} Toss to start the clock."]
-  toss(tab, -18.0, 36.0)
+  toss(tab, good_toss)
   wait(3800ms)
   expect tab.texts(css(".advice")) == [goal]
 
@@ -62,7 +64,7 @@ test "the baker keeps up with a rush in fast forward" {
 
 test "nothing cooks or is tossed while the help is open" {
   tab = open_game()
-  toss(tab, 30.0, 33.0)
+  toss(tab, quick_toss)
   tab.press("?")
   tab.press("space")
   wait(4s)
@@ -88,7 +90,7 @@ test "the help explains the take-back, and lists its key" {
 
 test "nothing cooks while the tab is hidden" {
   tab = open_game()
-  toss(tab, 30.0, 33.0)
+  toss(tab, quick_toss)
   tab.hide()
   wait(1m)
   tab.show()

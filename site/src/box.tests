@@ -1,9 +1,11 @@
 import test_tabs { BrowserTab, css, role, wait }
-import ./player { lose, open_game, open_rush, river, river_tab, tally, toss, toss_steadily, way }
+import ./player {
+  keep_exact_time, lose, open_game, open_rush, river, river_tab, tally, toss, toss_steadily, way,
+}
 import ./rules/aim { Aim }
 import ./rules/course { Course }
 import ./rules/doughnut { Doughnut }
-import ./rules/fixtures { pass_time }
+import ./rules/fixtures { pass_time, quick_toss }
 import ./rules/forecast { Forecast }
 import ./rules/game { Game }
 
@@ -19,10 +21,7 @@ fn crown(tab: BrowserTab, picture: Str) -> List<Int> {
 test "the finished box shows both faces of all twelve, and grades each by the worse" {
   set_time_limit(120s)
   tab = open_game()
-  for (angle, strength) in [(-17.0, 38.0), (-17.0, 55.0), (30.0, 33.0)] {
-    toss(tab, angle, strength)
-  }
-
+  for aim in [Aim(-17.0, 38.0), Aim(-17.0, 55.0), quick_toss] { toss(tab, aim) }
   lose(tab, 9)
   wait(5s)
 
@@ -49,7 +48,7 @@ test "the finished box shows both faces of all twelve, and grades each by the wo
 test "the river stands still while the box is open" {
   set_time_limit(120s)
   tab = open_game()
-  toss(tab, 30.0, 33.0)
+  toss(tab, quick_toss)
   tab.press_in("Open the box", "space")
   tab.press("space")
   wait(4s)
@@ -64,7 +63,7 @@ test "the river stands still while the box is open" {
 test "a ring that goes down a drain keeps its browning, but gets no grade" {
   tab = open_game()
   tab.click(river_tab("Fritter Falls"))
-  toss(tab, -24.0, 19.0)
+  toss(tab, Aim(-24.0, 19.0))
   wait(1s)
   tab.click("Open the box")
   forecast = Forecast(Course.fritter_falls.river(), Doughnut(:classic), Aim(-24.0, 19.0), 2)
@@ -90,8 +89,7 @@ test "a full box shows what the rules give for all twelve, at either of two fram
   })
 
   tab = open_game()
-  tab.set_frame_rate(each(4, 5))
-  wait(1s)
+  keep_exact_time(tab, frame_rate: each(4, 5))
   for _ in 0..12 {
     tab.click(css(".toss"))
     wait(1s)
@@ -106,7 +104,7 @@ test "a full box shows what the rules give for all twelve, at either of two fram
 
 test "starting again asks first, if it would waste dough" {
   tab = open_game()
-  toss(tab, 30.0, 33.0)
+  toss(tab, quick_toss)
   tab.click("Start again")
   wait(4s)
   tab.click("Keep frying")
@@ -198,16 +196,15 @@ test "a finished rush's box gives each doughnut's order and points, or says that
 test "a route for each cut earns three stars, and there's no next star to mention" {
   set_time_limit(5m)
   tab = open_game()
-  tab.set_frame_rate(4)
-  wait(1s)
+  keep_exact_time(tab)
   for _ in 0..12 {
-    match tab.texts(css(".toss"))[0] {
-      "Toss a mini" => toss(tab, -19.5, 74.0)
-      "Toss a jumbo" => toss(tab, -43.0, 17.0)
-      else => toss(tab, -17.0, 38.0)
+    aim = match tab.texts(css(".toss"))[0] {
+      "Toss a mini" => Aim(-19.5, 74.0)
+      "Toss a jumbo" => Aim(-43.0, 17.0)
+      else => Aim(-17.0, 38.0)
     }
 
-    wait(2800ms)
+    toss(tab, aim, pause: 4s)
   }
 
   wait(11s)

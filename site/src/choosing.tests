@@ -1,5 +1,5 @@
 import test_tabs { css, role, wait }
-import ./player { aim, lose, open_game, open_rush, river_tab, tally, type_rush, way }
+import ./player { lose, open_game, open_rush, river_tab, sliders, tally, type_rush, way }
 
 with test_tabs
 
@@ -37,7 +37,7 @@ test "the game's keys do nothing in the number's field, and Space tosses once it
   set_time_limit(120s)
   tab = open_rush(45)
   for key in ["left", "up", "f", "space"] { tab.press_in("Rush number", key) }
-  expect aim(tab) == "-20.0° 38.0" and tally(tab) == "12 0 0 0"
+  expect sliders(tab) == "-20.0° 38.0" and tally(tab) == "12 0 0 0"
   expect tab.attribute("Fast forward", "aria-pressed") == "false"
   type_rush(tab, "7")
   tab.press("space")

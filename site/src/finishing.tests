@@ -9,7 +9,7 @@ with test_tabs
 test "a number that's typed but not entered when the box opens is dropped" {
   set_time_limit(5m)
   device = each(Device.all)
-  tab = device.open_rush(45)
+  tab = open_rush(45, device: device)
   empty_tray_steadily(tab)
   tab.type("Rush number", "7")
   wait(5s)

@@ -1,26 +1,26 @@
 import test_tabs { css, wait }
-import ./player { aim, lose, open_game, open_rush, river, tally }
+import ./player { lose, open_game, open_rush, river, set_sliders, sliders, tally }
+import ./rules/aim { Aim }
 
 with test_tabs
 
 test "the arrows aim, and go on while they're held" {
   tab = open_game()
-  expect aim(tab) == "-20.0° 38.0"
+  expect sliders(tab) == "-20.0° 38.0"
   for key in ["left", "left", "right", "down"] { tab.press(key) }
   tab.key_down("up")
   for _ in 0..3 { tab.key_repeat("up") }
-  expect aim(tab) == "-21.0° 41.0"
+  expect sliders(tab) == "-21.0° 41.0"
 }
 
 test "the arrows stop at the widest angle and the full strength" {
   tab = open_game()
-  tab.type("Angle", "-74.5")
-  tab.type("Strength", "99.5")
+  set_sliders(tab, Aim(-74.5, 99.5))
   tab.focus(river())
   for key in ["left", "left", "up", "up"] { tab.press(key) }
-  expect aim(tab) == "-75.0° 100.0"
+  expect sliders(tab) == "-75.0° 100.0"
   for key in ["right", "down"] { tab.press(key) }
-  expect aim(tab) == "-74.0° 99.0"
+  expect sliders(tab) == "-74.0° 99.0"
 }
 
 test "holding Space tosses just one" {
@@ -35,7 +35,7 @@ test "a slider that has the focus keeps the arrows, and Space still tosses" {
   tab = open_game()
   tab.press_in("Strength", "right")
   tab.press("space")
-  expect aim(tab) == "-20.0° 38.5" and tally(tab) == "11 1 0 0"
+  expect sliders(tab) == "-20.0° 38.5" and tally(tab) == "11 1 0 0"
 }
 
 // These have their own use for Space, and are never disabled.

@@ -1,17 +1,10 @@
 // Everything that a player needs is in the window at once.
-import test_tabs { BoundingBox, BrowserTab, css, open_blank_tab, wait }
-import ./player { Device, open_game, river, toss, toss_steadily, type_rush }
+import test_tabs { BoundingBox, BrowserTab, css, wait }
+import ./player { Device, Screen, open_game, open_rush, river, toss, toss_steadily, type_rush }
 import ./rules/course { Course }
+import ./rules/fixtures { good_toss }
 
 with test_tabs
-
-table Screen        | width: Int | height: Int | shows_whole_box: Bool {
-  laptop            | 1280       | 800         | true
-  tall_phone        | 390        | 800         | true
-  phone_on_its_side | 800        | 380         | false
-  short_phone       | 375        | 667         | false
-  narrow_phone      | 360        | 780         | false
-}
 
 const parts = "h1, [role=tab], .ways, .chooser > *, .orders li, .extras button, #river, "
   + ".advice, .slider, .buttons button, .tally div"
@@ -67,16 +60,14 @@ test "a plain dozen fits a laptop, and a phone either way up" {
 
 test "everything fits a touch screen too, where the buttons are larger" {
   set_time_limit(120s)
-  tab = open_blank_tab()
-  tab.add_touch_screen()
-  tab.visit("/")
+  tab = open_game(device: :phone)
   tab.click(each("Plain dozen", "Morning rush"))
   expect_to_fit(tab)
 }
 
 test "on two common phones the buttons and the tally show, and no customer covers the baker" {
   set_time_limit(120s)
-  tab = Device.phone.open_rush(45)
+  tab = open_rush(45, device: :phone)
   (width, height) = each((375, 667), (360, 780))
   window = resize(tab, width, height)
   expect tab.texts(css(".orders li")).size == 6
@@ -107,10 +98,10 @@ fn for_every_river(record: Str) -> Text {
 
 test "a rush fits too, when it's new and when it's busy" {
   set_time_limit(120s)
-  tab = each(Device.all).open_rush(1)
+  tab = open_rush(1, device: each(Device.all))
   expect_to_fit(tab)
   tab.click("Fast forward")
-  for _ in 0..3 { toss(tab, -18.0, 36.0) }
+  toss(tab, good_toss, count: 3)
   wait(6s)
   type_rush(tab, "91")
   box = `{"score":1200,"seconds":49}`
@@ -142,7 +133,7 @@ fn expect_in_box(tab: BrowserTab, selector: Str, window: BoundingBox) {
 
 test "a finished rush's score and buttons show on every phone, and its twelfth can be seen" {
   set_time_limit(5m)
-  tab = Device.phone.open_rush(45)
+  tab = open_rush(45, device: :phone)
   toss_steadily(tab)
   expect tab.texts(css(".box button")) == ["Fry another dozen", "On to Cruller Creek"]
   expect_in_box(tab, ".box li", resize(tab, 390, 800))
@@ -181,7 +172,7 @@ test "any box keeps its score and buttons in view on every screen, and can show 
   device = each(Device.all)
 
   // This rush's praise takes two lines on a phone.
-  tab = device.open_rush(26)
+  tab = open_rush(26, device: device)
   is_plain = each(false, true)
   if is_plain { tab.click("Plain dozen") }
   tab.click("Open the box")

@@ -1,8 +1,9 @@
 import test_tabs { BrowserTab, css, role, wait }
-import ./player { color_at, lose, open_rush, river_tab, tally, toss, type_rush, way }
-import ./rules/aim { Aim }
+import ./player {
+  color_at, keep_exact_time, lose, open_rush, river_tab, tally, toss, type_rush, way,
+}
 import ./rules/course { Course }
-import ./rules/fixtures { pass_time }
+import ./rules/fixtures { good_toss, pass_time }
 import ./rules/game { Game }
 
 with test_tabs
@@ -33,15 +34,15 @@ test "all six customers show before the first toss, each with a shade's name, nu
 test "the deadlines wait for the first toss, the help and a question" {
   set_time_limit(5m)
   var game = Game(Course.butter_bend.river())
-  expect game.toss(Aim(-18.0, 36.0))
+  expect game.toss(good_toss)
   pass_time(edit game, 10)
   :frying(body) = game.rings[0].stage else panic("the ring isn't frying")
 
   tab = open_rush(45)
-  tab.set_frame_rate(4)
+  keep_exact_time(tab)
   wait(1m)
   expect clocks(tab) == "25s 30s 35s 40s 45s 50s"
-  toss(tab, -18.0, 36.0)
+  toss(tab, good_toss)
   wait(8800ms)
   tab.click("How to play")
   wait(1m)
@@ -77,7 +78,7 @@ test "a customer shows each doughnut that they get, and two leave them served" {
   set_time_limit(120s)
   tab = open_rush(1)
   tab.click("Fast forward")
-  for _ in 0..3 { toss(tab, -18.0, 36.0) }
+  toss(tab, good_toss, count: 3)
   wait(4s)
   expect tab.texts(css(".orders li"))[2..4]
     == ["3. Fern Golden 100 Served 100 100", "4. Pip Golden 100 18s 100"]

@@ -1,5 +1,5 @@
 import test_tabs { BrowserTab, wait }
-import ./player { aim, on_canvas, open_game, point_at, river, tally }
+import ./player { on_canvas, open_game, point_at, river, sliders, tally }
 
 with test_tabs
 
@@ -12,10 +12,10 @@ fn press_and_hold(tab: BrowserTab) {
 test "the aim follows the pointer, and letting go tosses" {
   tab = open_game()
   press_and_hold(tab)
-  expect aim(tab) == "37.0° 40.0" and tally(tab) == "12 0 0 0"
+  expect sliders(tab) == "37.0° 40.0" and tally(tab) == "12 0 0 0"
   point_at(tab, 900.0, 340.0)
   tab.pointer_up()
-  expect aim(tab) == "0.0° 70.0" and tally(tab) == "11 1 0 0"
+  expect sliders(tab) == "0.0° 70.0" and tally(tab) == "11 1 0 0"
 }
 
 test "letting go outside, pressing Escape or right-clicking tosses nothing" {
@@ -41,7 +41,7 @@ test "on a phone, the first finger aims, and a touch that's interrupted tosses n
   tab.finger_down(river(), 50.0, 50.0, finger: 2)
   tab.finger_up(finger: 2)
   tab.cancel_touch()
-  expect aim(tab) == "37.0° 40.0" and tally(tab) == "12 0 0 0"
+  expect sliders(tab) == "37.0° 40.0" and tally(tab) == "12 0 0 0"
   tab.tap(river())
   expect tally(tab) == "11 1 0 0"
 }

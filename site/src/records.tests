@@ -1,5 +1,8 @@
 import test_tabs { css, wait }
-import ./player { lose, open_game, open_rush, river_tab, toss, toss_steadily, type_rush, way }
+import ./player {
+  lose, lose_together, open_game, open_rush, river_tab, toss, toss_steadily, type_rush, way,
+}
+import ./rules/aim { Aim }
 
 with test_tabs
 
@@ -9,7 +12,7 @@ test "a finished box is remembered for its own river" {
   set_time_limit(120s)
   tab = open_game()
   tab.store(:local, "records", earlier)
-  toss(tab, -17.0, 38.0)
+  toss(tab, Aim(-17.0, 38.0))
   lose(tab, 11)
   wait(4s)
   tab.reload()
@@ -57,16 +60,7 @@ test "two tabs that finish together keep each other's records" {
   set_time_limit(120s)
   (one, other) = (open_game(), open_game())
   other.click(river_tab("Cruller Creek"))
-  for tab in [one, other] {
-    tab.type("Angle", "0")
-    tab.type("Strength", "0")
-  }
-
-  for _ in 0..12 {
-    for tab in [one, other] { tab.click(css(".toss")) }
-    wait(800ms)
-  }
-
+  lose_together([one, other], 12)
   for tab in [one, other] {
     expect tab.texts(css("[role=tab]"))[..3]
       == ["Butter Bend ☆☆☆ 0", "Cruller Creek ☆☆☆ 0", "Fritter Falls ☆☆☆"]
@@ -108,15 +102,9 @@ test "a plain dozen and a rush that finish together each set only their own reco
   set_time_limit(5m)
   (plain, rush) = (open_game(), open_rush(45))
   plain.click(river_tab("Cruller Creek"))
-  for tab in [plain, rush] {
-    tab.type("Angle", "0")
-    tab.type("Strength", "0")
-  }
-
   for _ in 0..12 {
     expect rush.stored(:local, "rush_records") is none
-    for tab in [plain, rush] { tab.click(css(".toss")) }
-    wait(800ms)
+    lose_together([plain, rush], 1)
   }
 
   for tab in [plain, rush] {

@@ -37,7 +37,7 @@ test "cold dough leaves a blue patch, which fades" {
   // This stills the glints, which would otherwise pass over the spot.
   tab.set_reduced_motion(true)
   warm = color_at(tab, 1060.0, 340.0)
-  toss(tab, -2.0, 90.0)
+  toss(tab, Aim(-2.0, 90.0))
   point_at(tab, 300.0, 340.0)
   wait(400ms)
   expect color_at(tab, 1060.0, 340.0).b > warm.b + 60
@@ -48,7 +48,7 @@ test "cold dough leaves a blue patch, which fades" {
 test "a ring shows its raw face until it's flipped, and a golden one marks where it landed" {
   set_time_limit(120s)
   tab = open_game()
-  for (angle, strength) in [(-17.0, 38.0), (12.0, 70.0)] { toss(tab, angle, strength) }
+  for aim in [Aim(-17.0, 38.0), Aim(12.0, 70.0)] { toss(tab, aim) }
   point_at(tab, 300.0, 340.0)
   wait(14s)
 
@@ -87,7 +87,7 @@ test "a floating ring's tag follows it, and shows the face that can't be seen" {
   :frying(body) = game.rings[0].stage else panic("the ring isn't frying")
 
   tab = open_game()
-  toss(tab, -17.0, 38.0)
+  toss(tab, Aim(-17.0, 38.0))
   wait(3800ms)
 
   // It has been in plain oil for 4.3 of a classic's 6 seconds, which browns it to 71.
@@ -136,7 +136,7 @@ test "a tumbling ring shows its raw face until it's on edge, and then its golden
   expect game.toss(Aim(-17.0, 38.0))
   pass_time(edit game, 7)
   tab = open_game()
-  toss(tab, -17.0, 38.0)
+  toss(tab, Aim(-17.0, 38.0))
   point_at(tab, 300.0, 340.0)
   wait(5800ms)
 

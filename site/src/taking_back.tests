@@ -1,25 +1,12 @@
-// Taking back a toss, through the page. The good toss ends at 105/100, and the bad one misses.
+// Taking back a toss, through the page.
 import test_tabs { BrowserTab, css, wait }
-import ./player { color_at, is_dough, lose, open_game, open_rush, point_at, river_tab, tally, toss }
+import ./player {
+  color_at, is_dough, keep_exact_time, launch, lose, open_game, open_rush, point_at, river_tab,
+  tally, toss,
+}
+import ./rules/fixtures { bad_toss, good_toss }
 
 with test_tabs
-
-const good_angle = -18
-const bad_angle = 0
-
-// Tosses, and waits half a second, when the ring is still in the air.
-fn launch(tab: BrowserTab, angle: Int) {
-  tab.type("Angle", "{angle}")
-  tab.type("Strength", "36")
-  tab.click(css(".toss"))
-  wait(500ms)
-}
-
-// A quarter of a second is a whole number of ticks.
-fn keep_exact_time(tab: BrowserTab) {
-  tab.set_frame_rate(4)
-  wait(1s)
-}
 
 fn button(tab: BrowserTab) -> Text {
   left = tab.texts(css(".take-back small")).join("")
@@ -42,11 +29,11 @@ test "each river's dozen has one take-back, until it's started again" {
   set_time_limit(120s)
   tab = open_game()
   keep_exact_time(tab)
-  launch(tab, bad_angle)
+  launch(tab, bad_toss)
   expect button(tab) == "1 left"
   tab.click("Take back")
   expect tally(tab) == "12 0 0 0" and advice(tab) == "Number 1 came back."
-  launch(tab, good_angle)
+  launch(tab, good_toss)
   expect button(tab) == "spent, disabled"
   tab.press("f")
   wait(5s)
@@ -56,13 +43,13 @@ test "each river's dozen has one take-back, until it's started again" {
   expect tab.texts(css(".box li"))[0] == "1. Classic 105 100 Golden +100"
   tab.press("escape")
 
-  launch(tab, bad_angle)
+  launch(tab, bad_toss)
   tab.press("t")
   expect tally(tab) == "10 1 1 0"
   wait(1s)
   expect tally(tab) == "10 0 1 1"
   tab.click(river_tab("Cruller Creek"))
-  launch(tab, bad_angle)
+  launch(tab, bad_toss)
   expect button(tab) == "1 left"
   tab.click(river_tab("Butter Bend"))
   expect button(tab) == "spent, disabled"
@@ -75,9 +62,9 @@ test "only the last toss comes back, and Space tosses it again" {
   set_time_limit(120s)
   tab = open_game()
   keep_exact_time(tab)
-  launch(tab, good_angle)
+  launch(tab, good_toss)
   wait(2500ms)
-  launch(tab, bad_angle)
+  launch(tab, bad_toss)
   tab.press_in("Take back", "space")
   expect tally(tab) == "11 1 0 0" and advice(tab) == "Number 2 came back."
   tab.press("space")
@@ -87,11 +74,11 @@ test "only the last toss comes back, and Space tosses it again" {
 test "the button is disabled once the last toss is lost, and a held T can't fetch the next" {
   set_time_limit(120s)
   tab = open_game()
-  toss(tab, -18.0, 36.0)
+  toss(tab, good_toss)
   lose(tab, 1)
   tab.key_down("t")
   expect tally(tab) == "10 1 0 1" and button(tab) == "1 left, disabled"
-  launch(tab, good_angle)
+  launch(tab, good_toss)
   tab.key_repeat("t")
   expect tally(tab) == "9 2 0 1" and button(tab) == "1 left"
 }
@@ -99,7 +86,7 @@ test "the button is disabled once the last toss is lost, and a held T can't fetc
 test "T does nothing while a popup is open" {
   set_time_limit(120s)
   tab = open_game()
-  launch(tab, good_angle)
+  launch(tab, good_toss)
   tab.click(each("How to play", "Open the box", "Start again"))
   tab.press("t")
   tab.press("escape")
@@ -110,7 +97,7 @@ test "a ring from the river is back on the spatula, and is forecast with its bro
   set_time_limit(120s)
   tab = open_game()
   keep_exact_time(tab)
-  launch(tab, good_angle)
+  launch(tab, good_toss)
   wait(2500ms)
   expect not is_dough(color_at(tab, 114.0, 52.0))
   tab.press("t")
@@ -130,7 +117,7 @@ test "a rush stays under way when its first toss is taken back" {
   set_time_limit(120s)
   tab = open_rush(45)
   keep_exact_time(tab)
-  launch(tab, bad_angle)
+  launch(tab, bad_toss)
   tab.press("t")
   expect advice(tab) == "Number 1 came back."
   wait(9500ms)
@@ -143,15 +130,11 @@ test "a rush with a take-back sets a record" {
   set_time_limit(5m)
   tab = open_rush(45)
   keep_exact_time(tab)
-  launch(tab, bad_angle)
+  launch(tab, bad_toss)
   tab.press("t")
   wait(2500ms)
   tab.press("f")
-  for _ in 0..12 {
-    launch(tab, good_angle)
-    wait(500ms)
-  }
-
+  toss(tab, good_toss, count: 12, pause: 1s)
   wait(5s)
   expect tab.texts(css(".box .best")) == ["Your best rush here is 852 in 49 seconds, in rush 45."]
 }
@@ -160,17 +143,13 @@ test "taking back the twelfth keeps the dozen open" {
   set_time_limit(5m)
   tab = open_game()
   keep_exact_time(tab)
-  for _ in 0..11 {
-    launch(tab, bad_angle)
-    wait(250ms)
-  }
-
-  launch(tab, bad_angle)
+  toss(tab, bad_toss, count: 11, pause: 750ms)
+  launch(tab, bad_toss)
   tab.press("t")
   wait(2s)
   expect tally(tab) == "1 0 0 11" and tab.count(css("dialog")) == 0
   expect tab.is_visible("Toss a classic") and not tab.is_disabled("Toss a classic")
-  launch(tab, good_angle)
+  launch(tab, good_toss)
   tab.press("f")
   wait(6s)
   expect tab.texts(css(".summary b")) == ["100 points"]
@@ -181,12 +160,8 @@ test "Space tosses the twelfth again, after the Toss button has tossed it and T 
   set_time_limit(5m)
   tab = open_game()
   keep_exact_time(tab)
-  for _ in 0..11 {
-    launch(tab, bad_angle)
-    wait(250ms)
-  }
-
-  launch(tab, bad_angle)
+  toss(tab, bad_toss, count: 11, pause: 750ms)
+  launch(tab, bad_toss)
   tab.press("t")
   expect tally(tab) == "1 0 0 11"
   tab.press("space")
@@ -196,7 +171,7 @@ test "Space tosses the twelfth again, after the Toss button has tossed it and T 
 test "Space tosses after T is pressed while the button has the focus" {
   set_time_limit(120s)
   tab = open_game()
-  launch(tab, good_angle)
+  launch(tab, good_toss)
   tab.press("tab")
   expect tab.is_focused("Take back")
   for key in ["t", "space"] { tab.press(key) }
@@ -206,7 +181,7 @@ test "Space tosses after T is pressed while the button has the focus" {
 test "Space tosses after the ring is lost while the button has the focus" {
   set_time_limit(120s)
   tab = open_game()
-  launch(tab, bad_angle)
+  launch(tab, bad_toss)
   tab.press("tab")
   expect tab.is_focused("Take back")
   wait(1s)

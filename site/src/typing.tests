@@ -1,14 +1,15 @@
 // Typing a rush's number, or leaving its field by the river, never costs a ring.
 import test_tabs { BrowserTab, css, role, wait }
-import ./player { Device, aim, lose, river, tally, toss, type_rush, way }
+import ./player { Device, lose, open_rush, river, sliders, tally, toss, type_rush, way }
+import ./rules/fixtures { good_toss }
 
 with test_tabs
 
 test "a tap on the river that enters a number asks first, and tosses nothing" {
   set_time_limit(120s)
   device = each(Device.all)
-  tab = device.open_rush(45)
-  toss(tab, -18.0, 36.0)
+  tab = open_rush(45, device: device)
+  toss(tab, good_toss)
   wait(800ms)
   tab.type("Rush number", "7")
   device.press(tab, river())
@@ -23,7 +24,7 @@ test "a tap on the river that enters a number asks first, and tosses nothing" {
 test "before the first toss, that tap starts the rush or is refused, and the clock stays still" {
   set_time_limit(120s)
   device = each(Device.all)
-  tab = device.open_rush(45)
+  tab = open_rush(45, device: device)
   for (text, alerts) in [("7", 0), ("91", 1)] {
     tab.type("Rush number", text)
     device.press(tab, river())
@@ -61,10 +62,10 @@ test "any press on the river only leaves the field, whatever it holds, and the n
   set_time_limit(10m)
   gesture = each(Gesture.all)
   lost = each(0, 1)
-  tab = gesture.device.open_rush(45)
+  tab = open_rush(45, device: gesture.device)
   for text in [none, some("45"), some("7"), some("91"), some("")] {
     lose(tab, lost)
-    (tally_before, aim_before) = (tally(tab), aim(tab))
+    (tally_before, sliders_before) = (tally(tab), sliders(tab))
     if text is some(typed) { tab.type("Rush number", typed) } else { tab.click("Rush number") }
     gesture.make(tab)
     if text == "7" and lost > 0 {
@@ -79,7 +80,7 @@ test "any press on the river only leaves the field, whatever it holds, and the n
     expect tab.count(role(:alert)) == (if text == "91" or text == "" { 1 } else { 0 })
 
     // A mouse aims just by passing over the river.
-    if gesture.device.has_touch { expect aim(tab) == aim_before }
+    if gesture.device.has_touch { expect sliders(tab) == sliders_before }
     gesture.make(tab)
     expect tally(tab) == "{11 - lost} 1 0 {lost}"
     type_rush(tab, "1")
@@ -93,7 +94,7 @@ test "a press on the river can't answer the question that appears under it" {
   set_time_limit(5m)
   device = each(Device.all)
   answer = each("Keep frying", "Throw it out")
-  tab = device.open_rush(45)
+  tab = open_rush(45, device: device)
   lose(tab, 1)
   type_rush(tab, "7")
   (button, picture) = (tab.bounding_box(answer), tab.bounding_box(river()))
@@ -115,7 +116,7 @@ test "a press on the river can't answer the question that appears under it" {
 test "once Tab has left the field, the very next press on the river tosses" {
   set_time_limit(120s)
   device = each(Device.all)
-  tab = device.open_rush(45)
+  tab = open_rush(45, device: device)
   tab.type("Rush number", "91")
   tab.press("tab")
   device.press(tab, river())
