@@ -1,22 +1,21 @@
 #!/usr/bin/env python3
 """Every word and figure that's drawn on the river's canvas is wholly inside it."""
 from support.chromium import open_game
+from support.words import WATCH_WORDS
 
-HELPERS = """
+HELPERS = WATCH_WORDS + """
 const drawn = new Set(), cutOff = new Set()
-const fillText = CanvasRenderingContext2D.prototype.fillText
-CanvasRenderingContext2D.prototype.fillText = function (words, x, y) {
-  const ink = this.measureText(words), toPixels = this.getTransform()
+watchWords((pen, words, x, y) => {
+  const ink = pen.measureText(words), toPixels = pen.getTransform()
   const from = toPixels.transformPoint(
     { x: x - ink.actualBoundingBoxLeft, y: y - ink.actualBoundingBoxAscent })
   const to = toPixels.transformPoint(
     { x: x + ink.actualBoundingBoxRight, y: y + ink.actualBoundingBoxDescent })
   drawn.add(words)
-  if (!(from.x >= 0 && from.y >= 0 && to.x <= this.canvas.width && to.y <= this.canvas.height)) {
+  if (!(from.x >= 0 && from.y >= 0 && to.x <= pen.canvas.width && to.y <= pen.canvas.height)) {
     cutOff.add(words)
   }
-  fillText.call(this, words, x, y)
-}
+})
 
 // The pointer goes round the picture, 35 of the counter's 1200 units in from its edge.
 async function pointAlongEdges() {
@@ -42,8 +41,7 @@ with open_game(HELPERS) as tab:
             tab.evaluate("pointAlongEdges()")
 
     # This toss lands far beyond the picture.
-    tab.slide("Angle", -75)
-    tab.slide("Strength", 100)
+    tab.aim(-75, 100)
     tab.click(".toss")
     tab.wait_for("drawn.has('Splat!')")
 

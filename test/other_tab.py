@@ -14,8 +14,7 @@ with open_game(HELPERS) as tab:
     tab.call("Input.insertText", text="8" if number == "7" else "7")
 
     # These clicks leave the focus in the field.
-    tab.slide("Angle", 0)
-    tab.slide("Strength", 0)
+    tab.aim(0, 0)
     for lost in range(1, 13):
         tab.click(".toss")
         tab.wait_for(f"tally() == '{12 - lost} 0 0 {lost} 0'")

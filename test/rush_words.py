@@ -1,15 +1,12 @@
 #!/usr/bin/env python3
 """In a rush, the words on the river give the points that were earned, and no plain verdict."""
-from support.chromium import open_game
+from support.chromium import GOOD_TOSS, open_game
+from support.words import WATCH_WORDS
 
-HELPERS = """
+HELPERS = WATCH_WORDS + """
 // A caption is outlined, which tells it from the figures on a tag.
 const captions = new Set()
-const strokeText = CanvasRenderingContext2D.prototype.strokeText
-CanvasRenderingContext2D.prototype.strokeText = function (words, x, y) {
-  captions.add(words)
-  strokeText.call(this, words, x, y)
-}
+watchWords((pen, words) => captions.add(words), "strokeText")
 
 // The page's frames keep this clock, so the tosses are as far apart on any machine.
 let now = 0
@@ -25,8 +22,7 @@ async function pass(seconds) {
 
 
 def toss(tab, angle, strength):
-    tab.slide("Angle", angle)
-    tab.slide("Strength", strength)
+    tab.aim(angle, strength)
     tab.click(".toss")
     tab.evaluate("pass(1)")
 
@@ -40,7 +36,7 @@ with open_game(HELPERS) as tab:
 
     # The first ends at 86/97 and the last at 141/133, which a plain dozen calls "Pale +82" and
     # "Dark +28". The second misses, and the third never flips.
-    for angle, strength in [(-17, 55), (0, 0), (30, 33), (-18, 36)]:
+    for angle, strength in [(-17, 55), (0, 0), (30, 33), GOOD_TOSS]:
         toss(tab, angle, strength)
         tab.evaluate("pass(2)")
     tab.evaluate("pass(12)")

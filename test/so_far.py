@@ -1,14 +1,11 @@
 #!/usr/bin/env python3
 """Only the tag where the dotted line stops short of the box is marked "so far"."""
-from support.chromium import open_game
+from support.chromium import GOOD_TOSS, open_game
+from support.words import WATCH_WORDS
 
-HELPERS = """
+HELPERS = WATCH_WORDS + """
 const drawn = []
-const fillText = CanvasRenderingContext2D.prototype.fillText
-CanvasRenderingContext2D.prototype.fillText = function (words, x, y) {
-  drawn.push(words)
-  fillText.call(this, words, x, y)
-}
+watchWords((pen, words) => drawn.push(words))
 
 // The words on the tags in one frame, once the page has settled.
 async function tags() {
@@ -22,14 +19,12 @@ async function tags() {
 
 with open_game(HELPERS) as tab:
     # Butter Bend shows the whole route.
-    tab.slide("Angle", -18)
-    tab.slide("Strength", 36)
+    tab.aim(*GOOD_TOSS)
     assert (tags := tab.evaluate("tags()")) == ["105", "100"], tags
 
     # Glaze Canyon shows six seconds of it.
     tab.evaluate("document.querySelectorAll('[role=tab]')[3].click()")
-    tab.slide("Angle", 0)
-    tab.slide("Strength", 61)
+    tab.aim(0, 61)
     assert (tags := tab.evaluate("tags()"))[2:] == ["so far"], tags
 
     # A real ring's tag is drawn after the forecast's, and has only its two figures.

@@ -2,18 +2,17 @@
 """The river's words are legible on every phone, and as large on its side as upright."""
 import itertools
 
-from support.chromium import open_game
+from support.chromium import GOOD_TOSS, open_game
+from support.words import WATCH_WORDS
 
-HELPERS = """
+HELPERS = WATCH_WORDS + """
 // The height of each word's font, in the page's pixels.
 const sizes = new Map()
-const fillText = CanvasRenderingContext2D.prototype.fillText
-CanvasRenderingContext2D.prototype.fillText = function (words, x, y) {
-  const toPixels = this.getTransform()
-  const scale = Math.hypot(toPixels.a, toPixels.b) * this.canvas.clientWidth / this.canvas.width
-  sizes.set(words, Number(this.font.match(/([0-9.]+)px/)[1]) * scale)
-  fillText.call(this, words, x, y)
-}
+watchWords((pen, words) => {
+  const toPixels = pen.getTransform()
+  const scale = Math.hypot(toPixels.a, toPixels.b) * pen.canvas.clientWidth / pen.canvas.width
+  sizes.set(words, Number(pen.font.match(/([0-9.]+)px/)[1]) * scale)
+})
 
 async function measure() {
   for (let frame = 0; frame < 6; frame++) {
@@ -31,8 +30,7 @@ def measure(tab, width, height, pixel_ratio):
 
 
 with open_game(HELPERS) as tab:
-    tab.slide("Angle", -18)
-    tab.slide("Strength", 36)
+    tab.aim(*GOOD_TOSS)
     for has_touch, way in itertools.product([True, False], ["Plain dozen", "Morning rush"]):
         tab.call("Emulation.setTouchEmulationEnabled", enabled=has_touch)
         assert tab.evaluate("matchMedia('(pointer: coarse)').matches") == has_touch

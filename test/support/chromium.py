@@ -10,6 +10,9 @@ import tempfile
 import threading
 import time
 
+# The angle and strength that brown a lone classic to 105/100 on Butter Bend.
+GOOD_TOSS = (-18, 36)
+
 
 class Tab:
     """Speaks the DevTools protocol, whose messages each end in a zero byte."""
@@ -55,6 +58,10 @@ class Tab:
             f"Object.assign(document.querySelector('[aria-label={label}]'), {{ value: {value} }})"
             ".dispatchEvent(new Event('input', { bubbles: true }))"
         )
+
+    def aim(self, angle, strength):
+        self.slide("Angle", angle)
+        self.slide("Strength", strength)
 
     def resize(self, width, height, pixel_ratio=1):
         screen = dict(width=width, height=height, deviceScaleFactor=pixel_ratio, mobile=False)
