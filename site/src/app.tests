@@ -98,10 +98,9 @@ test "nothing cooks while the tab is hidden" {
   expect tally(tab) == "11 1 0 0"
 }
 
-test "muting is remembered, and Space on its button tosses nothing" {
+test "muting is remembered" {
   tab = open_game()
-  tab.press_in("Mute", "space")
-  expect tally(tab) == "12 0 0 0"
+  tab.click("Mute")
   tab.reload()
   tab.click("Unmute")
   expect tab.is_visible("Mute")

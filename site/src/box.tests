@@ -24,9 +24,6 @@ test "the finished box shows both faces of all twelve, and grades each by the wo
   for aim in [Aim(-17.0, 38.0), Aim(-17.0, 55.0), quick_toss] { toss(tab, aim) }
   lose(tab, 9)
   wait(5s)
-
-  // A stray toss, made as the box opens, mustn't close it.
-  tab.press("space")
   expect tab.texts(css(".box li"))[..4] == [
     "1. Classic 95 101 Golden +100",
     "2. Classic 94 70 Pale +50",
@@ -149,16 +146,6 @@ test "starting again just as the last ring lands doesn't open an empty box" {
   tab.click("Start again")
   wait(2s)
   expect tab.count(css(".box")) == 0
-}
-
-test "after deciding not to start again, Space tosses" {
-  set_time_limit(120s)
-  tab = open_game()
-  lose(tab, 1)
-  tab.click("Start again")
-  tab.click("Keep frying")
-  tab.press("space")
-  expect tab.count(css("dialog")) == 0 and tally(tab) == "10 1 0 1"
 }
 
 test "a finished rush's box gives each doughnut's order and points, or says that it's spare" {

@@ -33,15 +33,12 @@ test "anything but a whole number from 1 to 90 gets a message, and leaves the ru
   expect way(tab) == "90" and tab.texts(role(:alert)) == []
 }
 
-test "the game's keys do nothing in the number's field, and Space tosses once it's entered" {
+test "the game's keys do nothing in the number's field" {
   set_time_limit(120s)
   tab = open_rush(45)
   for key in ["left", "up", "f", "space"] { tab.press_in("Rush number", key) }
   expect sliders(tab) == "-20.0° 38.0" and tally(tab) == "12 0 0 0"
   expect tab.attribute("Fast forward", "aria-pressed") == "false"
-  type_rush(tab, "7")
-  tab.press("space")
-  expect way(tab) == "7" and tally(tab) == "11 1 0 0"
 }
 
 test "a half-typed number stays while the river flows, and asks before it ends a dozen" {

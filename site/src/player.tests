@@ -126,3 +126,9 @@ pub fn way(tab: BrowserTab) -> Text {
   is_plain = tab.attribute("Plain dozen", "aria-pressed") == "true"
   if is_plain { "plain" } else { tab.value("Rush number") }
 }
+
+// What the take-back's button says, and whether it's disabled.
+pub fn take_back_state(tab: BrowserTab) -> Text {
+  left = tab.texts(css(".take-back small")).join("")
+  if tab.is_disabled("Take back") { "{left}, disabled" } else { left }
+}

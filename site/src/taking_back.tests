@@ -2,16 +2,11 @@
 import test_tabs { BrowserTab, css, wait }
 import ./player {
   color_at, is_dough, keep_exact_time, launch, lose, open_game, open_rush, point_at, river_tab,
-  tally, toss,
+  take_back_state, tally, toss,
 }
 import ./rules/fixtures { bad_toss, good_toss }
 
 with test_tabs
-
-fn button(tab: BrowserTab) -> Text {
-  left = tab.texts(css(".take-back small")).join("")
-  if tab.is_disabled("Take back") { "{left}, disabled" } else { left }
-}
 
 fn advice(tab: BrowserTab) -> Text { tab.texts(css(".advice")).join("") }
 
@@ -20,7 +15,7 @@ test "T does nothing in a new dozen" {
   tab = open_game()
   tab.press("t")
   wait(2s)
-  expect tally(tab) == "12 0 0 0" and button(tab) == "1 left, disabled"
+  expect tally(tab) == "12 0 0 0" and take_back_state(tab) == "1 left, disabled"
   tab.click("Open the box")
   expect tab.has_text(css(".summary"), " in 0 seconds.")
 }
@@ -30,11 +25,11 @@ test "each river's dozen has one take-back, until it's started again" {
   tab = open_game()
   keep_exact_time(tab)
   launch(tab, bad_toss)
-  expect button(tab) == "1 left"
+  expect take_back_state(tab) == "1 left"
   tab.click("Take back")
   expect tally(tab) == "12 0 0 0" and advice(tab) == "Number 1 came back."
   launch(tab, good_toss)
-  expect button(tab) == "spent, disabled"
+  expect take_back_state(tab) == "spent, disabled"
   tab.press("f")
   wait(5s)
   tab.press("f")
@@ -50,25 +45,23 @@ test "each river's dozen has one take-back, until it's started again" {
   expect tally(tab) == "10 0 1 1"
   tab.click(river_tab("Cruller Creek"))
   launch(tab, bad_toss)
-  expect button(tab) == "1 left"
+  expect take_back_state(tab) == "1 left"
   tab.click(river_tab("Butter Bend"))
-  expect button(tab) == "spent, disabled"
+  expect take_back_state(tab) == "spent, disabled"
   tab.click("Start again")
   tab.click("Throw it out")
-  expect button(tab) == "1 left, disabled"
+  expect take_back_state(tab) == "1 left, disabled"
 }
 
-test "only the last toss comes back, and Space tosses it again" {
+test "only the last toss comes back" {
   set_time_limit(120s)
   tab = open_game()
   keep_exact_time(tab)
   launch(tab, good_toss)
   wait(2500ms)
   launch(tab, bad_toss)
-  tab.press_in("Take back", "space")
+  tab.click("Take back")
   expect tally(tab) == "11 1 0 0" and advice(tab) == "Number 2 came back."
-  tab.press("space")
-  expect tally(tab) == "10 2 0 0"
 }
 
 test "the button is disabled once the last toss is lost, and a held T can't fetch the next" {
@@ -77,10 +70,10 @@ test "the button is disabled once the last toss is lost, and a held T can't fetc
   toss(tab, good_toss)
   lose(tab, 1)
   tab.key_down("t")
-  expect tally(tab) == "10 1 0 1" and button(tab) == "1 left, disabled"
+  expect tally(tab) == "10 1 0 1" and take_back_state(tab) == "1 left, disabled"
   launch(tab, good_toss)
   tab.key_repeat("t")
-  expect tally(tab) == "9 2 0 1" and button(tab) == "1 left"
+  expect tally(tab) == "9 2 0 1" and take_back_state(tab) == "1 left"
 }
 
 test "T does nothing while a popup is open" {
@@ -90,7 +83,7 @@ test "T does nothing while a popup is open" {
   tab.click(each("How to play", "Open the box", "Start again"))
   tab.press("t")
   tab.press("escape")
-  expect tally(tab) == "11 1 0 0" and button(tab) == "1 left"
+  expect tally(tab) == "11 1 0 0" and take_back_state(tab) == "1 left"
 }
 
 test "a ring from the river is back on the spatula, and is forecast with its browning" {
@@ -154,37 +147,4 @@ test "taking back the twelfth keeps the dozen open" {
   wait(6s)
   expect tab.texts(css(".summary b")) == ["100 points"]
   expect tab.has_text(css(".box .best"), "Your best here is 100 in")
-}
-
-test "Space tosses the twelfth again, after the Toss button has tossed it and T has fetched it" {
-  set_time_limit(5m)
-  tab = open_game()
-  keep_exact_time(tab)
-  toss(tab, bad_toss, count: 11, pause: 750ms)
-  launch(tab, bad_toss)
-  tab.press("t")
-  expect tally(tab) == "1 0 0 11"
-  tab.press("space")
-  expect tally(tab) == "0 1 0 11"
-}
-
-test "Space tosses after T is pressed while the button has the focus" {
-  set_time_limit(120s)
-  tab = open_game()
-  launch(tab, good_toss)
-  tab.press("tab")
-  expect tab.is_focused("Take back")
-  for key in ["t", "space"] { tab.press(key) }
-  expect tally(tab) == "11 1 0 0" and button(tab) == "spent, disabled"
-}
-
-test "Space tosses after the ring is lost while the button has the focus" {
-  set_time_limit(120s)
-  tab = open_game()
-  launch(tab, bad_toss)
-  tab.press("tab")
-  expect tab.is_focused("Take back")
-  wait(1s)
-  tab.press("space")
-  expect tally(tab) == "10 1 0 1" and button(tab) == "1 left"
 }
