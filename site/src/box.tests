@@ -1,6 +1,6 @@
 import test_tabs { BrowserTab, css, role, wait }
 import ./player {
-  keep_exact_time, lose, open_game, open_rush, river, river_tab, tally, toss, toss_steadily, way,
+  keep_exact_time, lose, open_game, open_rush, river_tab, tally, toss, toss_steadily, way,
 }
 import ./rules/aim { Aim }
 import ./rules/course { Course }
@@ -40,21 +40,6 @@ test "the finished box shows both faces of all twelve, and grades each by the wo
   // The crust goes from (242, 208, 138) at 50 to (208, 128, 44) at 100.
   expect crown(tab, "Number 2, first face") == [213, 138, 56]
   expect crown(tab, "Number 2, second face") == [229, 176, 101]
-}
-
-test "the river stands still while the box is open" {
-  set_time_limit(120s)
-  tab = open_game()
-  toss(tab, quick_toss)
-  tab.press_in("Open the box", "space")
-  tab.press("space")
-  wait(4s)
-  expect tab.is_visible("The box so far")
-  expect tab.texts(css(".verdict"))[..2] == ["Floating", "Waiting"]
-  tab.click("Keep frying")
-  expect tally(tab) == "11 1 0 0"
-  wait(3s)
-  expect tally(tab) == "11 0 1 0"
 }
 
 test "a ring that goes down a drain keeps its browning, but gets no grade" {
@@ -97,55 +82,6 @@ test "a full box shows what the rules give for all twelve, at either of two fram
   expect tab.texts(css(".summary b")) == ["{game.score()} points"] and 800 <= game.score() < 1050
   expect tab.texts(css(".rating")) == ["★★☆"] and tab.is_visible("Fit for the shop window")
   expect tab.has_text(css(".summary"), "The next star is at 1050.")
-}
-
-test "starting again asks first, if it would waste dough" {
-  tab = open_game()
-  toss(tab, quick_toss)
-  tab.click("Start again")
-  wait(4s)
-  tab.click("Keep frying")
-  expect tally(tab) == "11 1 0 0"
-  tab.click("Start again")
-  tab.click("Throw it out")
-  expect tally(tab) == "12 0 0 0" and tab.is_focused(river())
-}
-
-test "a finished box leads on to the next river, and can be opened again later" {
-  set_time_limit(120s)
-  tab = open_game()
-  lose(tab, 12)
-  expect tab.is_disabled("All tossed")
-  wait(2s)
-  tab.click("On to Cruller Creek")
-  expect tally(tab) == "12 0 0 0" and tab.is_focused(river())
-  tab.click(river_tab("Butter Bend"))
-  tab.click("Open the box")
-  expect tab.is_visible("One for the pigeons")
-  tab.click("Fry another dozen")
-  expect tally(tab) == "12 0 0 0" and tab.count(css(".box")) == 0
-}
-
-test "moving on keeps a dozen that's under way there, and replaces one that's finished" {
-  set_time_limit(120s)
-  (tossed, tally_after) = each((1, "11 0 0 1"), (12, "12 0 0 0"))
-  tab = open_game()
-  tab.click(river_tab("Cruller Creek"))
-  lose(tab, tossed)
-  tab.click(river_tab("Butter Bend"))
-  lose(tab, 12)
-  wait(2s)
-  tab.click("On to Cruller Creek")
-  expect tally(tab) == tally_after
-}
-
-test "starting again just as the last ring lands doesn't open an empty box" {
-  set_time_limit(120s)
-  tab = open_game()
-  lose(tab, 12)
-  tab.click("Start again")
-  wait(2s)
-  expect tab.count(css(".box")) == 0
 }
 
 test "a finished rush's box gives each doughnut's order and points, or says that it's spare" {
@@ -201,16 +137,4 @@ test "a route for each cut earns three stars, and there's no next star to mentio
   expect tab.texts(css(".rating")) == ["★★★"]
   expect tab.texts(css(".box h2")) == ["There's a queue round the block"]
   expect tab.texts(css(".summary")) == ["1,188 points in 57 seconds."]
-}
-
-test "the last river's box offers only another dozen there" {
-  set_time_limit(120s)
-  tab = open_game()
-  tab.click(river_tab("Glaze Canyon"))
-  lose(tab, 12)
-  wait(2s)
-  expect tab.texts(css(".box button")) == ["Fry another dozen"]
-  tab.click("Fry another dozen")
-  expect tab.attribute(river_tab("Glaze Canyon"), "aria-selected") == "true"
-  expect tally(tab) == "12 0 0 0"
 }

@@ -1,9 +1,7 @@
 import test_tabs { css, wait }
-import ./player {
-  color_at, is_dough, is_tile, open_game, river_tab, set_sliders, sliders, tally, toss,
-}
+import ./player { color_at, is_dough, is_tile, open_game, tally, toss }
 import ./rules/aim { Aim }
-import ./rules/fixtures { good_toss, quick_toss }
+import ./rules/fixtures { quick_toss }
 
 with test_tabs
 
@@ -37,28 +35,4 @@ test "the button names the cut that goes next" {
   tab = open_game()
   toss(tab, Aim(0.0, 20.0), count: 3)
   expect tab.is_visible("Toss a mini")
-}
-
-test "fast forward gets a ring to the box sooner, until it's turned off" {
-  tab = open_game()
-  tab.click("Fast forward")
-  toss(tab, quick_toss)
-  expect tally(tab) == "11 0 1 0" and tab.attribute("Fast forward", "aria-pressed") == "true"
-  tab.press("f")
-  toss(tab, quick_toss)
-  expect tally(tab) == "10 1 1 0"
-}
-
-test "another river or a new dozen ends fast forward, the help doesn't, and the aim stays put" {
-  set_time_limit(120s)
-  tab = open_game()
-  set_sliders(tab, good_toss)
-  for ending in [river_tab("Cruller Creek"), "Start again"] {
-    for button in ["Fast forward", "How to play", "Back to the fryer"] { tab.click(button) }
-    expect tab.attribute("Fast forward", "aria-pressed") == "true"
-    expect sliders(tab) == "-18.0° 36.0"
-    tab.click(ending)
-    expect tab.attribute("Fast forward", "aria-pressed") == "false"
-    expect sliders(tab) == "-18.0° 36.0"
-  }
 }

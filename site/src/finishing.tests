@@ -1,24 +1,8 @@
 // A finished box is always shown, unless the player chooses to move on first.
 import test_tabs { BrowserTab, css, role, wait }
-import ./player {
-  Device, empty_tray_steadily, lose, open_game, open_rush, river, river_tab, tally, type_rush, way,
-}
+import ./player { lose, open_game, open_rush, river, river_tab, tally, type_rush, way }
 
 with test_tabs
-
-test "a number that's typed but not entered when the box opens is dropped" {
-  set_time_limit(5m)
-  device = each(Device.all)
-  tab = open_rush(45, device: device)
-  empty_tray_steadily(tab)
-  tab.type("Rush number", "7")
-  wait(5s)
-  expect tally(tab) == "0 0 12 0" and way(tab) == "45"
-  expect tab.has_text(css(".summary"), "952 points in 46 seconds.")
-  expect tab.count(css(".box canvas")) == 24
-  device.press(tab, "Fry another dozen")
-  expect tally(tab) == "12 0 0 0" and way(tab) == "45"
-}
 
 // What a player can do as a dozen ends, without choosing to move on.
 type Pastime = type_number(Text) | enter_number(Text) | click(Text) | read_help | look_away
@@ -96,4 +80,13 @@ test "entering a new number before the box opens skips it without asking, but ke
   wait(2s)
   expect way(tab) == "7" and tally(tab) == "12 0 0 0" and tab.count(css("dialog")) == 0
   expect tab.texts(css(".rush-record")) == ["Rush 45: 0"]
+}
+
+test "starting again just as the last ring lands doesn't open an empty box" {
+  set_time_limit(120s)
+  tab = open_game()
+  lose(tab, 12)
+  tab.click("Start again")
+  wait(2s)
+  expect tab.count(css(".box")) == 0
 }

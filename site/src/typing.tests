@@ -1,6 +1,9 @@
-// Typing a rush's number, or leaving its field by the river, never costs a ring.
+// When a typed number counts, and that leaving its field by the river never costs a ring.
 import test_tabs { BrowserTab, css, role, wait }
-import ./player { Device, lose, open_rush, river, sliders, tally, toss, type_rush, way }
+import ./player {
+  Device, empty_tray_steadily, lose, open_rush, river, river_tab, sliders, tally, toss, type_rush,
+  way,
+}
 import ./rules/fixtures { good_toss }
 
 with test_tabs
@@ -121,4 +124,69 @@ test "once Tab has left the field, the very next press on the river tosses" {
   tab.press("tab")
   device.press(tab, river())
   expect tally(tab) == "11 1 0 0" and tab.count(role(:alert)) == 1
+}
+
+test "anything but a whole number from 1 to 90 gets a message, and leaves the rush as it was" {
+  set_time_limit(120s)
+  tab = open_rush(45)
+  lose(tab, 1)
+  type_rush(tab, each("0", "91", "4.5", ""))
+  expect tab.texts(role(:alert)) == ["Type a whole number from 1 to 90."]
+  expect way(tab) == "45" and tally(tab) == "11 0 0 1" and tab.count(css("dialog")) == 0
+  type_rush(tab, "90")
+  tab.click("Throw it out")
+  expect way(tab) == "90" and tab.texts(role(:alert)) == []
+}
+
+test "zeros in front of a number make no difference" {
+  set_time_limit(120s)
+  tab = open_rush(45)
+  lose(tab, 1)
+  type_rush(tab, "045")
+  expect tab.count(css("dialog")) == 0 and tab.texts(role(:alert)) == []
+  expect way(tab) == "45" and tally(tab) == "11 0 0 1"
+  type_rush(tab, "007")
+  expect tab.is_visible("Throw out this dozen?")
+  tab.click("Throw it out")
+  expect way(tab) == "7" and tally(tab) == "12 0 0 0"
+}
+
+test "the game's keys do nothing in the number's field" {
+  set_time_limit(120s)
+  tab = open_rush(45)
+  for key in ["left", "up", "f", "space"] { tab.press_in("Rush number", key) }
+  expect sliders(tab) == "-20.0° 38.0" and tally(tab) == "12 0 0 0"
+  expect tab.attribute("Fast forward", "aria-pressed") == "false"
+}
+
+test "a half-typed number stays while the river flows, and asks before it ends a dozen" {
+  set_time_limit(120s)
+  tab = open_rush(45)
+  lose(tab, 1)
+  tab.type("Rush number", "7")
+  wait(1s)
+  tab.press("enter")
+  tab.click("Keep frying")
+  expect way(tab) == "45" and tally(tab) == "11 0 0 1"
+
+  // A tap on another river enters the number too, and the answer is for the river that it's from.
+  tab.type("Rush number", "7")
+  tab.tap(river_tab("Cruller Creek"))
+  tab.click("Throw it out")
+  expect tab.attribute(river_tab("Butter Bend"), "aria-selected") == "true"
+  expect way(tab) == "7" and tally(tab) == "12 0 0 0"
+}
+
+test "a number that's typed but not entered when the box opens is dropped" {
+  set_time_limit(5m)
+  device = each(Device.all)
+  tab = open_rush(45, device: device)
+  empty_tray_steadily(tab)
+  tab.type("Rush number", "7")
+  wait(5s)
+  expect tally(tab) == "0 0 12 0" and way(tab) == "45"
+  expect tab.has_text(css(".summary"), "952 points in 46 seconds.")
+  expect tab.count(css(".box canvas")) == 24
+  device.press(tab, "Fry another dozen")
+  expect tally(tab) == "12 0 0 0" and way(tab) == "45"
 }
