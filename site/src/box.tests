@@ -109,9 +109,6 @@ test "a finished rush's box gives each doughnut's order and points, or says that
   expect tally(tab) == "0 0 12 0" and tab.texts(css(".score dd")) == ["952"]
   expect tab.texts(css(".orders li"))[4..]
     == ["5. Otto Toasty 125 Gone 84", "6. Bea Blond 75 Gone 100"]
-  tab.resize(390, 800)
-  footer = tab.bounding_box(css(".box footer"))
-  expect footer.y + footer.height < 780.0 and not tab.overflows_horizontally(css(".box"))
   tab.click("Fry another dozen")
   expect way(tab) == "45" and tally(tab) == "12 0 0 0"
 }

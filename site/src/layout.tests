@@ -7,7 +7,7 @@ import ./rules/fixtures { good_toss }
 with test_tabs
 
 const parts = "h1, [role=tab], .ways, .chooser > *, .orders li, .extras button, #river, "
-  + ".advice, .slider, .buttons button, .tally div"
+  + ".advice, .slider, .buttons button, .tally"
 
 // Boxes are measured in fractions of a pixel, so two that touch can seem to overlap by this much.
 const rounding = 0.1
@@ -41,6 +41,7 @@ fn expect_to_fit(tab: BrowserTab) {
     window = resize(tab, screen.width, screen.height)
     expect not tab.overflows_horizontally(css("html, .toss, .take-back"))
     expect_tidy(tab.bounding_boxes(css(parts)), window)
+    expect_tidy(tab.bounding_boxes(css(".tally div")), tab.bounding_box(css(".tally")))
     for nth in 1..=tab.count(css(".orders li")) {
       card = ".orders li:nth-child({nth})"
       expect_tidy(tab.bounding_boxes(css("{card} > *")), tab.bounding_box(css(card)))
@@ -53,27 +54,33 @@ fn expect_to_fit(tab: BrowserTab) {
   }
 }
 
-test "a plain dozen fits a laptop, and a phone either way up" {
-  set_time_limit(120s)
-  expect_to_fit(open_game())
-}
-
-test "everything fits a touch screen too, where the buttons are larger" {
-  set_time_limit(120s)
-  tab = open_game(device: :phone)
-  tab.click(each("Plain dozen", "Morning rush"))
+test "a new game of either kind fits every screen, by mouse or with touch's larger buttons" {
+  set_time_limit(5m)
+  device = each(Device.all)
+  tab = open_game(device: device)
+  expect_to_fit(tab)
+  device.press(tab, "Morning rush")
+  expect_to_fit(tab)
+  type_rush(tab, "45")
+  expect tab.count(css(".orders li")) == 6
+  expect_to_fit(tab)
+  device.press(tab, "Plain dozen")
   expect_to_fit(tab)
 }
 
-test "on two common phones the buttons and the tally show, and no customer covers the baker" {
-  set_time_limit(120s)
-  tab = open_rush(45, device: :phone)
-  (width, height) = each((375, 667), (360, 780))
-  window = resize(tab, width, height)
-  expect tab.texts(css(".orders li")).size == 6
-  expect_tidy(tab.bounding_boxes(css(".orders li, .advice, .toss, .take-back, .tally")), window)
-  tab.tap("Plain dozen")
-  expect_tidy(tab.bounding_boxes(css(".advice, .toss, .take-back, .tally")), window)
+test "the page and its popups fit a phone, and a laptop" {
+  tab = open_game()
+  for (width, height) in [(360, 780), (1280, 640)] {
+    tab.resize(width, height)
+    expect not tab.overflows_horizontally(css("html"))
+    controls = tab.bounding_box(css(".controls"))
+    expect controls.y + controls.height <= F64(height)
+    for button in ["Open the box", "How to play"] {
+      tab.click(button)
+      expect not tab.overflows_horizontally(css("dialog"))
+      tab.press("escape")
+    }
+  }
 }
 
 test "the whole help shows on a laptop" {
@@ -133,14 +140,17 @@ fn expect_in_box(tab: BrowserTab, selector: Str, window: BoundingBox) {
 
 test "a finished rush's score and buttons show on every phone, and its twelfth can be seen" {
   set_time_limit(5m)
-  tab = open_rush(45, device: :phone)
+  device = each(Device.all)
+  tab = open_rush(45, device: device)
   toss_steadily(tab)
   expect tab.texts(css(".box button")) == ["Fry another dozen", "On to Cruller Creek"]
   expect_in_box(tab, ".box li", resize(tab, 390, 800))
+  footer = tab.bounding_box(css(".box footer"))
+  expect footer.y + footer.height < 780.0 and not tab.overflows_horizontally(css(".box"))
   for (width, height) in [(800, 380), (375, 667), (360, 780)] {
     tab.press("escape")
     window = resize(tab, width, height)
-    tab.tap("Open the box")
+    device.press(tab, "Open the box")
     expect_in_box(tab, ".box li:first-child", window)
     tab.scroll_by(css(".box ol"), 0.0, 1000.0)
     expect_in_box(tab, ".box li:last-child", window)
